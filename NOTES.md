@@ -1,0 +1,15 @@
+# Notes
+
+## Open questions
+- SPEC.md doesn't say what an end that's out of range means, or where a backward slice starts. Both
+  follow Python.
+- "How much a one-pass reader must hold back" is taken as a number of items, for a reader that hands
+  the selection on in its order and learns the length only when the input ends.
+
+## Rules that must always hold
+1. However long my data is, a combined slice picks exactly the positions that its steps would pick
+   in turn, in the same order.
+2. I'm never given a position that's out of bounds.
+3. I'm told that a slice is independent of length only when no sufficiently long input could change
+   its selection.
+4. If I have room for as many items as I'm told to hold back, one pass gives me the whole selection.

@@ -1,0 +1,4 @@
+// Selections such as "all but the last three" or "every second one backward", which combine into
+// one value before the sequence's length is known.
+
+pub module
