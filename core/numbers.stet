@@ -1,0 +1,48 @@
+// Steps multiply and offsets add up as slices are chained, so a slice keeps its numbers as big
+// integers. That way no chain overflows, and no length is too long to reason about.
+
+import big { Integer }
+
+pub const zero = Integer.from_int(0)
+pub const one = Integer.from_int(1)
+
+// Lets a claim range over whole numbers of any size, where an Int would stop at 64 bits.
+pub spec data Whole { value: Int }
+
+pub spec fn rounded_down(number: Int, divisor: Int) -> Int {
+  opaque
+
+  require divisor > 0
+  claim result * divisor <= number < result * divisor + divisor
+
+  if number >= 0 { number / divisor } else { -((divisor - 1 - number) / divisor) }
+}
+
+pub fn divide_down(number: Integer, divisor: Integer) -> Integer {
+  proved require divisor.value() > 0
+  claim result.value() == rounded_down(number.value(), divisor.value())
+
+  division = number.div_rem_floor(divisor) else panic("a divisor is never 0")
+  division.quotient
+}
+
+pub proof fn quotient_reaches(number: Int, divisor: Int, limit: Int) {
+  require divisor > 0
+  claim (rounded_down(number, divisor) >= limit) == (number >= limit * divisor)
+
+  scaling_keeps_order(rounded_down(number, divisor), limit, divisor)
+}
+
+// Two divisions in a row, with an addition between them, are one division.
+pub proof fn divisions_combine(number: Int, first: Int, offset: Int, second: Int) {
+  require first > 0, second > 0
+  claim first * second > 0
+  claim rounded_down(rounded_down(number, first) + offset, second)
+    == rounded_down(number + offset * first, first * second)
+
+  quotient = rounded_down(rounded_down(number, first) + offset, second)
+  quotient_reaches(number, first, quotient * second - offset)
+  quotient_reaches(number, first, quotient * second + second - offset)
+  quotient_reaches(number + offset * first, first * second, quotient)
+  quotient_reaches(number + offset * first, first * second, quotient + 1)
+}
