@@ -1,0 +1,110 @@
+// Divides all lengths into ranges, each with its own formulas.
+
+import big { Integer }
+import ./formula { Formula }
+import ./numbers { Whole, zero }
+import ./quotient { Quotient }
+
+// Where a selection starts, and how many items it has.
+pub data Run { first: Formula, count: Quotient }
+
+// A case lasts until the next one begins, and the last one never ends.
+pub data Case { from: Integer, run: Run }
+
+pub type Cases { pub readonly list: List<Case> }
+  claim @list.size > 0 and @list[0].from.value() == 0
+  claim in_order(@list)
+
+pub spec fn in_order(list: [Case]) -> Bool {
+  every j in 0..list.size {
+    every i in 0..j { list[i].from.value() < list[j].from.value() }
+  }
+}
+
+pub spec fn run_at(list: [Case], length: Int) -> Run {
+  require list.size > 0
+
+  last = list[list.size - 1]
+  if list.size == 1 or last.from.value() <= length {
+    last.run
+  } else {
+    run_at(list[..list.size - 1], length)
+  }
+}
+
+pub spec fn Cases.at(self, length: Int) -> Run { run_at(@list, length) }
+
+// An end of none is never reached.
+pub spec fn is_before(length: Int, end: Integer?) -> Bool {
+  if end is some(limit) { length < limit.value() } else { true }
+}
+
+pub fn Run.empty() -> Run {
+  claim every n: Whole { result.count.at(n.value) == 0 }
+
+  Run { first: Formula.fixed(zero), count: Quotient.linear(0, zero) }
+}
+
+// Picks nothing at any length.
+pub fn Cases.empty() -> Cases {
+  claim every n: Whole { result.at(n.value).count.at(n.value) == 0 }
+
+  Cases { list: [Case { from: zero, run: Run.empty() }] }
+}
+
+// Uses `run` for all lengths of at least `from`. If the case before has that run, it just goes on.
+pub fn Cases.set_from(edit self, from: Integer, run: Run) {
+  proved require from.value() >= 0
+  claim every n: Whole {
+    if n.value >= 0 {
+      @at(n.value) == if n.value >= from.value() { run } else { (old self).at(n.value) }
+    }
+  }
+
+  while @list.last() is some(last) and last.from.compare(from) >= 0 {
+    invariant in_order(@list)
+    invariant if @list.size == 0 { from.value() == 0 } else { @list[0].from.value() == 0 }
+    invariant every n: Whole {
+      if 0 <= n.value < from.value() {
+        @list.size > 0 and run_at(@list, n.value) == (old self).at(n.value)
+      }
+    }
+
+    @list.pop()
+  }
+
+  if @list.last() is some(last) and last.run == run { return }
+  @list.push(Case { from, run })
+}
+
+// Returns the index of the case that covers `length`.
+pub fn Cases.find(self, length: Integer) -> Size {
+  proved require length.value() >= 0
+  claim result < @list.size and @list[result].from.value() <= length.value()
+  claim result + 1 == @list.size or length.value() < @list[result + 1].from.value()
+  claim @at(length.value()) == @list[result].run by { case_applies(@list, result, length.value()) }
+
+  @list.partition_point(case => case.from.compare(length) <= 0) - 1
+}
+
+// Returns the first length that's past a case, or none for the last case.
+pub fn Cases.end_of(self, index: Size) -> Integer? {
+  proved require index < @list.size
+  claim every n: Whole {
+    if @list[index].from.value() <= n.value and is_before(n.value, result) {
+      @at(n.value) == @list[index].run
+    }
+  } by {
+    case_applies(@list, index, n.value)
+  }
+
+  @list.get(index + 1)?.from
+}
+
+proof fn case_applies(list: [Case], index: Int, length: Int) {
+  require in_order(list), 0 <= index < list.size, list[index].from.value() <= length
+  require index + 1 == list.size or length < list[index + 1].from.value()
+  claim run_at(list, length) == list[index].run
+
+  if index + 1 < list.size { case_applies(list[..list.size - 1], index, length) }
+}
