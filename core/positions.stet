@@ -1,0 +1,45 @@
+// What a slice picks once the length is known.
+
+// A number of items, or a position among them.
+pub type Length = Int where it >= 0
+
+pub type Step = Int where it != 0
+
+// `count` positions that begin at `first` and are `step` apart. Two values are equal just when they
+// list the same positions.
+pub type Positions {
+  pub readonly first: Length,
+  pub readonly step: Step,
+  pub readonly count: Length,
+}
+  claim @count > 1 or @step == 1
+  claim @count > 0 or @first == 0
+  claim every index in 0..@count { 0 <= @at(index) < Int.max_value() }
+
+pub Positions is Equal
+
+pub spec fn Positions.at(self, index: Int) -> Int { @first + index * @step }
+
+pub const nowhere = Positions { first: 0, step: 1, count: 0 }
+
+pub fn evenly_spaced(first: Length, step: Step, count: Length) -> Positions {
+  proved require count > 1 or (count == 1 and step == 1)
+  proved require every index in 0..count { 0 <= first + index * step < Int.max_value() }
+
+  Positions { first, step, count }
+}
+
+// Returns the position of the selection's item number `index`, or none if there's no such item.
+pub fn Positions.get(self, index: Int) -> Length? {
+  claim (result is not none) == (0 <= index < @count)
+  claim if result is some(position) { position == @at(index) }
+
+  if 0 <= index < @count { @first + index * @step } else { none }
+}
+
+pub fn Positions.list(self) -> List<Int> {
+  claim result.size == @count
+  claim every index, position in result { position == @at(index) }
+
+  List.filled_by(@count, index => @first + index * @step)
+}

@@ -1,0 +1,24 @@
+expect Slice.between(:front(1), :back(2)).pick(["a", "b", "c", "d", "e"]) == ["b", "c"]
+
+test "a start from the back overtakes a stop from the front" {
+  slice = Slice.between(:back(3), :front(5))
+  expect slice.resolve(2).list() == [0, 1]
+  expect slice.resolve(5).list() == [2, 3, 4]
+  expect slice.resolve(7).list() == [4]
+  expect slice.resolve(8).list() == []
+}
+
+test "no items from the back is the back, and not the front" {
+  expect Slice.between(:front(0), :back(0)).resolve(3).list() == [0, 1, 2]
+  expect Slice.between(:back(0), :back(0)).resolve(3).list() == []
+}
+
+test "get finds only the positions that were picked" {
+  picked = Slice.between(:back(2), :back(0)).resolve(Int.max_value())
+  expect picked.get(1) == Int.max_value() - 1
+  expect picked.get(each(-1, 2, Int.min_value(), Int.max_value())) is none
+}
+
+test "an end can be given as an Int" (distance: Length) {
+  expect Slice.between(:front(0), :front(distance)).resolve(Int.max_value()).count == distance
+}
