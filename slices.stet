@@ -4,7 +4,8 @@
 pub module
 
 import big { Integer }
-import ./core/cases { Cases }
+import ./core/cases { Cases, Run }
+import ./core/compose
 import ./core/numbers { Whole, one }
 import ./core/positions
 import ./core/window
@@ -50,6 +51,33 @@ pub fn Slice.between(start: End, stop: End) -> Slice {
   Slice { by_length: window.between(start, stop), step: one }
 }
 
+// What `next` picks from the items that this picks.
+pub fn Slice.then(self, next: Slice) -> Slice {
+  // For every length, it picks exactly the positions that the two would pick in turn.
+  claim result.is_chain(self, next)
+
+  by_length = compose.chain(@by_length, @step, next.by_length)
+  step = @step.mul(next.step)
+  prove every n: Whole {
+    n.value < 0 or picks_in_turn(by_length.at(n.value), step, self, next, n.value)
+  } by {
+    nested_positions(by_length.at(n.value), step, self, next, n.value)
+  }
+
+  Slice { by_length, step }
+}
+
+pub spec fn Slice.is_chain(self, earlier: Slice, later: Slice) -> Bool {
+  every n: Whole {
+    if n.value >= 0 {
+      kept = earlier.count_at(n.value)
+      @count_at(n.value) == later.count_at(kept) and every index in 0..@count_at(n.value) {
+        @position_at(n.value, index) == earlier.position_at(n.value, later.position_at(kept, index))
+      }
+    }
+  }
+}
+
 // Returns the positions that this picks from a sequence of `length` items.
 pub fn Slice.resolve(self, length: Length) -> Positions {
   claim never panics except ["deep recursion"]
@@ -82,3 +110,25 @@ pub fn Slice.pick<T: Copy>(self, items: [T]) -> List<T> {
 }
 
 fn narrow(number: Integer) -> Int { number.to_int() else panic("it's no larger than the length") }
+
+spec fn picks_in_turn(run: Run, step: Integer, earlier: Slice, later: Slice, length: Int) -> Bool {
+  every index in 0..run.count.at(length) {
+    position = run.first.at(length) + index * step.value()
+    0 <= position < length
+      and position
+        == earlier.position_at(length, later.position_at(earlier.count_at(length), index))
+  }
+}
+
+proof fn nested_positions(run: Run, step: Integer, earlier: Slice, later: Slice, length: Int) {
+  require length >= 0, step.value() == earlier.step.value() * later.step.value()
+  require compose.is_chain_at(run, earlier.by_length, earlier.step, later.by_length, length)
+  claim picks_in_turn(run, step, earlier, later, length)
+
+  kept = earlier.count_at(length)
+  prove every index in 0..run.count.at(length) { 0 <= later.position_at(kept, index) < kept }
+  prove every index in 0..run.count.at(length) {
+    run.first.at(length) + index * step.value()
+      == earlier.position_at(length, later.position_at(kept, index))
+  }
+}

@@ -22,3 +22,16 @@ test "get finds only the positions that were picked" {
 test "an end can be given as an Int" (distance: Length) {
   expect Slice.between(:front(0), :front(distance)).resolve(Int.max_value()).count == distance
 }
+
+test "a later slice counts its ends within what the earlier one picked" {
+  slice = Slice.between(:front(2), :front(8)).then(Slice.between(:back(3), :back(1)))
+  expect slice.resolve(3).list() == []
+  expect slice.resolve(4).list() == [2]
+  expect slice.resolve(6).list() == [3, 4]
+  expect slice.resolve(100).list() == [5, 6]
+}
+
+test "a step that makes no difference leaves no case behind" {
+  first_five = Slice.between(:front(0), :front(5))
+  expect Slice.between(:front(0), :front(10)).then(first_five) == first_five
+}

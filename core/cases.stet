@@ -35,8 +35,8 @@ pub spec fn run_at(list: [Case], length: Int) -> Run {
 pub spec fn Cases.at(self, length: Int) -> Run { run_at(@list, length) }
 
 // An end of none is never reached.
-pub spec fn is_before(length: Int, end: Integer?) -> Bool {
-  if end is some(limit) { length < limit.value() } else { true }
+pub spec fn is_within(length: Int, from: Integer, end: Integer?) -> Bool {
+  from.value() <= length and if end is some(limit) { length < limit.value() } else { true }
 }
 
 pub fn Run.empty() -> Run {
@@ -91,9 +91,7 @@ pub fn Cases.find(self, length: Integer) -> Size {
 pub fn Cases.end_of(self, index: Size) -> Integer? {
   proved require index < @list.size
   claim every n: Whole {
-    if @list[index].from.value() <= n.value and is_before(n.value, result) {
-      @at(n.value) == @list[index].run
-    }
+    if is_within(n.value, @list[index].from, result) { @at(n.value) == @list[index].run }
   } by {
     case_applies(@list, index, n.value)
   }

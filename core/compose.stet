@@ -1,0 +1,114 @@
+// Combines the cases of two slices, where the later one selects from what the earlier one picked.
+
+import big { Integer }
+import ./cases { Cases, Run, is_within }
+import ./numbers { Whole, quotient_reaches, zero }
+import ./quotient { Quotient }
+
+// Sweeps up through the lengths. The earlier slice's count is the later one's length, so a new case
+// begins when the earlier case ends, or when its count moves on to another of the later cases.
+// `step` is the earlier slice's.
+pub fn chain(earlier: Cases, step: Integer, later: Cases) -> Cases {
+  proved require every n: Whole { n.value < 0 or earlier.at(n.value).count.at(n.value) >= 0 }
+  claim every n: Whole {
+    n.value < 0 or is_chain_at(result.at(n.value), earlier, step, later, n.value)
+  }
+
+  var combined = Cases.empty(), from = copy zero
+  loop {
+    invariant from.value() >= 0
+    invariant every n: Whole {
+      if 0 <= n.value < from.value() {
+        is_chain_at(combined.at(n.value), earlier, step, later, n.value)
+      }
+    }
+
+    (run, end) = case_from(from, earlier, step, later)
+    combined.set_from(from, run)
+    from = end else return combined
+  }
+}
+
+pub spec fn is_chain_at(
+  run: Run,
+  earlier: Cases,
+  step: Integer,
+  later: Cases,
+  length: Int,
+) -> Bool {
+  outer = earlier.at(length)
+  is_nested_at(run, outer, step, later.at(outer.count.at(length)), length)
+}
+
+pub spec fn is_nested_at(run: Run, outer: Run, step: Integer, inner: Run, length: Int) -> Bool {
+  kept = outer.count.at(length)
+  run.count.at(length) == inner.count.at(kept)
+    and (run.count.at(length) == 0
+      or run.first.at(length) == outer.first.at(length) + step.value() * inner.first.at(kept))
+}
+
+// Returns the combined run at the length `from`, and the length at which it ends.
+fn case_from(from: Integer, earlier: Cases, step: Integer, later: Cases) -> (Run, Integer?) {
+  proved require from.value() >= 0, earlier.at(from.value()).count.at(from.value()) >= 0
+  claim is_within(from.value(), from, result.1)
+  claim every n: Whole {
+    if is_within(n.value, from, result.1) { is_chain_at(result.0, earlier, step, later, n.value) }
+  }
+
+  outer_index = earlier.find(from)
+  outer = earlier.list[outer_index]
+  inner_index = later.find(outer.run.count.evaluate(from))
+  inner = later.list[inner_index]
+  inner_end = leaves(outer.run.count, from, inner.from, later.end_of(inner_index))
+  (nest(outer.run, step, inner.run), sooner(earlier.end_of(outer_index), inner_end))
+}
+
+fn nest(outer: Run, step: Integer, inner: Run) -> Run {
+  claim every n: Whole { is_nested_at(result, outer, step, inner, n.value) }
+
+  // Empty runs all look the same, so that neighboring ones merge.
+  if inner == Run.empty() { return Run.empty() }
+
+  var first = outer.first
+  first.add_substituted(step, inner.first, outer.count)
+  Run { first, count: inner.count.substitute(outer.count) }
+}
+
+// Returns the first length after `from` at which `count` is outside `low..high`, if there is one.
+fn leaves(count: Quotient, from: Integer, low: Integer, high: Integer?) -> Integer? {
+  proved require is_within(count.at(from.value()), low, high)
+  claim is_within(from.value(), from, result) by {
+    is_within_scaled(count, from.value(), low, high)
+  }
+
+  claim every n: Whole {
+    if is_within(n.value, from, result) { is_within(count.at(n.value), low, high) }
+  } by {
+    is_within_scaled(count, from.value(), low, high)
+    is_within_scaled(count, n.value, low, high)
+  }
+
+  if count.trend == 0 { return none }
+  if count.trend < 0 { return count.offset.sub(low.mul(count.divisor)).add_int(1) }
+  (try high).mul(count.divisor).sub(count.offset)
+}
+
+fn sooner(end: Integer?, other_end: Integer?) -> Integer? {
+  a = end else return other_end
+  b = other_end else return end
+  if a.compare(b) <= 0 { a } else { b }
+}
+
+proof fn is_within_scaled(count: Quotient, length: Int, low: Integer, high: Integer?) {
+  spec dividend = count.trend * length + count.offset.value()
+
+  claim (count.at(length) >= low.value()) == (dividend >= low.value() * count.divisor.value())
+  claim if high is some(limit) {
+    (count.at(length) >= limit.value()) == (dividend >= limit.value() * count.divisor.value())
+  }
+
+  quotient_reaches(dividend, count.divisor.value(), low.value())
+  if high is some(limit) {
+    quotient_reaches(dividend, count.divisor.value(), limit.value())
+  }
+}
