@@ -8,6 +8,7 @@ import ./core/cases { Cases, Run }
 import ./core/compose
 import ./core/numbers { Whole, one }
 import ./core/positions
+import ./core/stride
 import ./core/window
 
 pub type Distance = window.Distance
@@ -37,6 +38,45 @@ pub spec fn Slice.position_at(self, length: Int, index: Int) -> Int {
   @by_length.at(length).first.at(length) + index * @step.value()
 }
 
+// Python's `[start:stop:step]`. A negative index counts from the back, and one that's left out is
+// the end that the step leaves from or heads for.
+pub fn Slice.new(start: Int? = none, stop: Int? = none, step: Step = 1) -> Slice {
+  claim every n: Whole {
+    if n.value >= 0 {
+      result.walks(n.value, start_at(start, step, n.value), stop_at(stop, step, n.value), step)
+    }
+  }
+
+  span = if step > 0 {
+    Slice.between(
+      start.map(window.before_item) else :front(0),
+      stop.map(window.before_item) else :back(0),
+    )
+  } else {
+    Slice.between(
+      stop.map(window.after_item) else :front(0),
+      start.map(window.after_item) else :back(0),
+    )
+  }
+
+  span.then(Slice.stride(step))
+}
+
+pub spec fn start_at(start: Int?, step: Int, length: Int) -> Int {
+  index = start else return if step > 0 { 0 } else { length - 1 }
+  clamped_index(index, step, length)
+}
+
+pub spec fn stop_at(stop: Int?, step: Int, length: Int) -> Int {
+  index = stop else return if step > 0 { length } else { -1 }
+  clamped_index(index, step, length)
+}
+
+pub spec fn clamped_index(index: Int, step: Int, length: Int) -> Int {
+  from_front = if index < 0 { index + length } else { index }
+  if step > 0 { max(0, min(from_front, length)) } else { max(-1, min(from_front, length - 1)) }
+}
+
 // The items between two ends, as in `Slice.between(:front(1), :back(3))`.
 pub fn Slice.between(start: End, stop: End) -> Slice {
   claim every n: Whole {
@@ -49,6 +89,39 @@ pub fn Slice.between(start: End, stop: End) -> Slice {
   }
 
   Slice { by_length: window.between(start, stop), step: one }
+}
+
+// Every item whose distance from the first is a multiple of `step`. A negative step starts at the
+// last item, and goes backward.
+fn Slice.stride(step: Step) -> Slice {
+  claim every n: Whole {
+    if n.value >= 0 {
+      if step > 0 {
+        result.walks(n.value, 0, n.value, step)
+      } else {
+        result.walks(n.value, n.value - 1, -1, step)
+      }
+    }
+  }
+
+  prove every n: Whole { n.value < 0 or stride.stays_inside(step, n.value) } by {
+    stride.counts_steps(step, n.value)
+  }
+
+  Slice { by_length: stride.by_step(step), step: Integer.from_int(step) }
+}
+
+// At this length, the slice picks `start`, `start + step` and so on, until it reaches `stop`.
+pub spec fn Slice.walks(self, length: Int, start: Int, stop: Int, step: Int) -> Bool {
+  count = @count_at(length)
+  not is_short_of(start + count * step, stop, step) and every index in 0..count {
+    @position_at(length, index) == start + index * step
+      and is_short_of(start + index * step, stop, step)
+  }
+}
+
+pub spec fn is_short_of(position: Int, stop: Int, step: Int) -> Bool {
+  if step > 0 { position < stop } else { position > stop }
 }
 
 // What `next` picks from the items that this picks.

@@ -21,6 +21,15 @@ pub spec fn End.at(self, length: Int) -> Int {
   }
 }
 
+// The place just before an item, whose index counts from the back if it's negative.
+pub fn before_item(index: Int) -> End {
+  if index >= 0 { :front(index) } else { :back(-i128(index)) }
+}
+
+pub fn after_item(index: Int) -> End {
+  if index >= 0 { :front(i128(index) + 1) } else { :back(-1 - index) }
+}
+
 pub fn between(start: End, stop: End) -> Cases {
   claim every n: Whole {
     if n.value >= 0 {

@@ -1,0 +1,76 @@
+// Slicing as it's done when the length is known: on real lists, one request at a time.
+
+import random
+import slices { Slice, Step }
+
+pub data Request { start: Int? = none, stop: Int? = none, step: Step = 1 }
+
+pub fn Request.apply(self, items: [Int]) -> List<Int> {
+  (lowest, highest) = if @step > 0 { (0, items.size) } else { (-1, items.size - 1) }
+  (origin, goal) = if @step > 0 { (lowest, highest) } else { (highest, lowest) }
+  start = @start.map(index => from_front(index, items.size).clamp(lowest, highest)) else origin
+  stop = @stop.map(index => from_front(index, items.size).clamp(lowest, highest)) else goal
+
+  var picked = List<Int>(), position = i128(start)
+  while if @step > 0 { position < stop } else { position > stop } {
+    picked.push(items[Int(position)])
+    position += @step
+  }
+
+  picked
+}
+
+fn from_front(index: Int, length: Int) -> Int {
+  if index < 0 { index + length } else { index }
+}
+
+// The positions that the requests pick in turn.
+pub fn picked_in_turn(requests: [Request], length: Size) -> List<Int> {
+  var items = List.filled_by(length, position => position)
+  for request in requests { items = request.apply(items) }
+  items
+}
+
+// The package's value for the same requests.
+pub fn combined(requests: [Request]) -> Slice {
+  var slice = Slice()
+  for request in requests {
+    slice = slice.then(Slice(request.start, request.stop, request.step))
+  }
+
+  slice
+}
+
+// Every request whose ends are at most `reach` from 0, and whose step is at most `longest_step`.
+pub fn all_requests(reach: Int, longest_step: Int) -> List<Request> {
+  var ends: List<Int?> = [none], requests = List<Request>()
+  for index in -reach..=reach { ends.push(index) }
+  for start in ends {
+    for stop in ends {
+      for step in 1..=longest_step {
+        requests.push(Request { start, stop, step })
+        requests.push(Request { start, stop, step: -step })
+      }
+    }
+  }
+
+  requests
+}
+
+// A chain of up to five requests. Most random chains never pick anything, and would test little, so
+// each request is drawn again until the chain picks something at some length.
+pub fn random_chain(seed: u64) -> List<Request> {
+  var rng = random.new(seed), requests = List<Request>()
+  size = 1 + rng.below(5)
+  while requests.size < size {
+    step = [1, 1, 1, -1, -1, 2, -2, 3, -3][rng.below(9)]
+    requests.push(Request { start: random_end(edit rng), stop: random_end(edit rng), step })
+    if every length in 1..40 { picked_in_turn(requests, length).is_empty() } { requests.pop() }
+  }
+
+  requests
+}
+
+fn random_end(edit rng: random.Rng) -> Int? {
+  if rng.below(2) == 0 { none } else { rng.below(19) - 9 }
+}
