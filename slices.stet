@@ -151,6 +151,36 @@ pub spec fn Slice.is_chain(self, earlier: Slice, later: Slice) -> Bool {
   }
 }
 
+// The same items in the opposite order.
+pub fn Slice.reversed(self) -> Slice {
+  claim every n: Whole {
+    if n.value >= 0 {
+      count = @count_at(n.value)
+      result.count_at(n.value) == count and every index in 0..count {
+        result.position_at(n.value, index) == @position_at(n.value, count - 1 - index)
+      }
+    }
+  }
+
+  @step_by(-1)
+}
+
+// `step_by(2)` keeps every second item from the first, and `step_by(-2)` goes backward from the
+// last.
+pub fn Slice.step_by(self, step: Step) -> Slice { @then(Slice.stride(step)) }
+
+// These four keep or drop all the items if there are fewer than `count`.
+pub fn Slice.first(self, count: Length) -> Slice { @then(Slice.between(:front(0), :front(count))) }
+pub fn Slice.last(self, count: Length) -> Slice { @then(Slice.between(:back(count), :back(0))) }
+
+pub fn Slice.drop_first(self, count: Length) -> Slice {
+  @then(Slice.between(:front(count), :back(0)))
+}
+
+pub fn Slice.drop_last(self, count: Length) -> Slice {
+  @then(Slice.between(:front(0), :back(count)))
+}
+
 // Returns the positions that this picks from a sequence of `length` items.
 pub fn Slice.resolve(self, length: Length) -> Positions {
   claim never panics except ["deep recursion"]

@@ -35,3 +35,30 @@ test "a step that makes no difference leaves no case behind" {
   first_five = Slice.between(:front(0), :front(5))
   expect Slice.between(:front(0), :front(10)).then(first_five) == first_five
 }
+
+test "the named steps" {
+  expect Slice().first(2).resolve(5).list() == [0, 1]
+  expect Slice().last(2).resolve(5).list() == [3, 4]
+  expect Slice().drop_first(2).resolve(5).list() == [2, 3, 4]
+  expect Slice().drop_last(2).resolve(5).list() == [0, 1, 2]
+  expect Slice().last(0).resolve(5).list() == []
+  expect Slice().drop_last(0) == Slice()
+}
+
+test "every second one backward isn't the reverse of every second one" {
+  expect Slice().step_by(-2).resolve(6).list() == [5, 3, 1]
+  expect Slice().step_by(2).reversed().resolve(6).list() == [4, 2, 0]
+}
+
+test "reversing twice gives back the very same cases" (start: Int?, stop: Int?, step: Step) {
+  slice = Slice(start, stop, step)
+  expect slice.reversed().reversed() == slice
+}
+
+test "neither a large step nor a long chain needs more cases" {
+  expect Slice().step_by(1_000_000).reversed().by_length.list.size == 2
+
+  var slice = Slice()
+  for _ in 0..1000 { slice = slice.drop_first(1).reversed() }
+  expect slice == Slice(500, -500)
+}
