@@ -8,6 +8,7 @@ import ./core/cases { Cases, Run }
 import ./core/compose
 import ./core/numbers { Whole, one }
 import ./core/positions
+import ./core/settling
 import ./core/stride
 import ./core/window
 
@@ -210,6 +211,45 @@ pub fn Slice.pick<T: Copy>(self, items: [T]) -> List<T> {
 
   picked = @resolve(items.size)
   List.filled_by(picked.count, index => items[picked.first + index * picked.step])
+}
+
+// Whether all sufficiently long sequences give the same positions. That's true of the first five
+// items, but not of the last five.
+pub fn Slice.is_independent_of_length(self) -> Bool {
+  // It says so only when no sufficiently long input could change the selection.
+  claim if result {
+    any from: Whole { @is_settled_from(from.value) }
+  }
+
+  settled = settling.settled_from(@by_length)
+  prove if settled is some(from) { @is_settled_from(Whole { value: from.value() }.value) }
+
+  settled is not none
+}
+
+// Returns the least length from which the positions stay the same, so that a reader can stop there.
+// It's none if there's no such length, or if it's too large for an Int.
+pub fn Slice.settles_at(self) -> Length? {
+  // No longer input changes the selection, and one that's an item shorter does.
+  claim if result is some(from) { @is_settled_from(from) }
+  claim if result is some(from) { from == 0 or not @picks_alike(from - 1, from) }
+
+  settled = try settling.settled_from(@by_length)
+  least = try settled.to_int()
+  prove @position_at(least, 0) == @by_length.at(least).first.at(least)
+  prove @position_at(least - 1, 0) == @by_length.at(least - 1).first.at(least - 1)
+
+  least
+}
+
+pub spec fn Slice.is_settled_from(self, from: Int) -> Bool {
+  from >= 0 and every n: Whole { n.value < from or @picks_alike(n.value, from) }
+}
+
+pub spec fn Slice.picks_alike(self, length: Int, other_length: Int) -> Bool {
+  @count_at(length) == @count_at(other_length) and every index in 0..@count_at(length) {
+    @position_at(length, index) == @position_at(other_length, index)
+  }
 }
 
 fn narrow(number: Integer) -> Int { number.to_int() else panic("it's no larger than the length") }

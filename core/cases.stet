@@ -80,11 +80,22 @@ pub fn Cases.set_from(edit self, from: Integer, run: Run) {
 // Returns the index of the case that covers `length`.
 pub fn Cases.find(self, length: Integer) -> Size {
   proved require length.value() >= 0
-  claim result < @list.size and @list[result].from.value() <= length.value()
+  claim result < @list.size and 0 <= @list[result].from.value() <= length.value()
   claim result + 1 == @list.size or length.value() < @list[result + 1].from.value()
-  claim @at(length.value()) == @list[result].run by { case_applies(@list, result, length.value()) }
+  claim every n: Whole {
+    if @list[result].from.value() <= n.value <= length.value() { @at(n.value) == @list[result].run }
+  } by {
+    case_applies(@list, result, n.value)
+  }
 
   @list.partition_point(case => case.from.compare(length) <= 0) - 1
+}
+
+pub fn Cases.last(self) -> read Case {
+  claim result.from.value() >= 0
+  claim every n: Whole { n.value < result.from.value() or @at(n.value) == result.run }
+
+  @list[@list.size - 1]
 }
 
 // Returns the first length that's past a case, or none for the last case.

@@ -26,6 +26,10 @@ pub fn divide_down(number: Integer, divisor: Integer) -> Integer {
   division.quotient
 }
 
+pub fn larger(a: Integer, b: Integer) -> Integer {
+  if a.compare(b) >= 0 { a } else { b }
+}
+
 pub proof fn quotient_reaches(number: Int, divisor: Int, limit: Int) {
   require divisor > 0
   claim (rounded_down(number, divisor) >= limit) == (number >= limit * divisor)

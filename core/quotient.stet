@@ -1,7 +1,9 @@
 // How the number of items that a slice picks follows the length.
 
 import big { Integer }
-import ./numbers { Whole, divide_down, divisions_combine, one, rounded_down, zero }
+import ./numbers {
+  Whole, divide_down, divisions_combine, one, quotient_reaches, rounded_down, zero,
+}
 
 // Whether a number falls, stays level or rises as the length grows.
 pub type Trend = Int where -1 <= it <= 1
@@ -68,4 +70,20 @@ pub fn Quotient.substitute(self, length: Quotient) -> Quotient {
 
   signed = if @trend > 0 { length } else { length.negated() }
   signed.add_and_divide(@offset, @divisor)
+}
+
+// Returns the length at which this took on the value that it has at `length`. That may be below 0.
+pub fn Quotient.level_since(self, length: Integer) -> Integer {
+  proved require length.value() >= 0
+  claim result.value() <= length.value()
+  claim every n: Whole {
+    if result.value() <= n.value <= length.value() { @at(n.value) == @at(length.value()) }
+  } by {
+    quotient_reaches(@trend * n.value + @offset.value(), @divisor.value(), @at(length.value()))
+    quotient_reaches(@trend * n.value + @offset.value(), @divisor.value(), @at(length.value()) + 1)
+  }
+
+  if @trend == 0 { return zero }
+  multiple = @evaluate(length).mul(@divisor)
+  if @trend > 0 { multiple.sub(@offset) } else { @offset.sub(multiple).sub(@divisor).add_int(1) }
 }

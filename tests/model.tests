@@ -74,3 +74,15 @@ pub fn random_chain(seed: u64) -> List<Request> {
 fn random_end(edit rng: random.Rng) -> Int? {
   if rng.below(2) == 0 { none } else { rng.below(19) - 9 }
 }
+
+// Returns a length that's past the reach of all the requests' ends, and the product of their steps.
+// From that length on, the selection changes in the same way in each such period.
+pub fn horizon(requests: [Request]) -> (Int, Int) {
+  var calm = 0, period = 1
+  for request in requests {
+    calm += period * ((request.start else 0).abs() + (request.stop else 0).abs() + 2)
+    period *= request.step.abs()
+  }
+
+  (calm, period)
+}
