@@ -5,6 +5,9 @@
   follow Python.
 - "How much a one-pass reader must hold back" is taken as a number of items, for a reader that hands
   the selection on in its order and learns the length only when the input ends.
+- Does that have to be the least possible number? It's taken as one that's always enough. The only
+  ways that I found to get the least for every chain visit each remainder, and a step of a billion
+  has a billion of them. README.md says when the two differ.
 
 ## Rules that must always hold
 1. However long my data is, a combined slice picks exactly the positions that its steps would pick

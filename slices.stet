@@ -6,6 +6,7 @@ pub module
 import big { Integer }
 import ./core/cases { Cases, Run }
 import ./core/compose
+import ./core/holding
 import ./core/numbers { Whole, one }
 import ./core/positions
 import ./core/settling
@@ -17,6 +18,9 @@ pub type End = window.End
 pub type Length = positions.Length
 pub type Positions = positions.Positions
 pub type Step = positions.Step
+
+// `:unbounded` means that the longer the input is, the more items any reader has to keep.
+pub type HoldBack = at_most(Length) | unbounded
 
 // A selection from a sequence of any length.
 pub type Slice { by_length: Cases, step: Integer }
@@ -250,6 +254,23 @@ pub spec fn Slice.picks_alike(self, length: Int, other_length: Int) -> Bool {
   @count_at(length) == @count_at(other_length) and every index in 0..@count_at(length) {
     @position_at(length, index) == @position_at(other_length, index)
   }
+}
+
+// Returns how many items a reader needs room for, if it sees each item once, hands the selection on
+// in order, and learns the length only at the end. That's always enough, and usually the least
+// possible. README.md says when it's more.
+pub fn Slice.hold_back(self) -> HoldBack {
+  // A selection that grows for good piles up, unless it's known from the start how it begins.
+  run = @by_length.last().run
+  if run.count.trend > 0 and not run.first.terms.is_empty() { return :unbounded }
+
+  var most = 0
+  for stage in @stages() { most = max(most, stage.most_held) }
+  :at_most(most)
+}
+
+fn Slice.stages(self) -> List<holding.Stage> {
+  holding.stages(@by_length, length => @resolve(length))
 }
 
 fn narrow(number: Integer) -> Int { number.to_int() else panic("it's no larger than the length") }

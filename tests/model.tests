@@ -86,3 +86,23 @@ pub fn horizon(requests: [Request]) -> (Int, Int) {
 
   (calm, period)
 }
+
+// For each number of items read, up to `longest`, the fewest that any reader could be holding:
+// those that some longer input would pick, less those that every such input's selection begins
+// with.
+pub fn least_held(requests: [Request], longest: Size) -> List<Int> {
+  (calm, period) = horizon(requests)
+  end = longest + calm + 2 * period
+  var certain = picked_in_turn(requests, end), is_wanted = List.filled(end, false)
+  var held = List.filled(longest + 1, 0)
+  for length in reverse 0..=end {
+    picked = picked_in_turn(requests, length)
+    for position in picked { is_wanted[position] = true }
+    while not picked.starts_with(certain) { certain.pop() }
+    if length <= longest {
+      held[length] = is_wanted[..length].count(is_so => is_so) - certain.size
+    }
+  }
+
+  held
+}

@@ -1,0 +1,59 @@
+import slices { HoldBack, Slice }
+import ./model { Request, all_requests, combined, horizon, least_held, random_chain }
+
+fn least_hold_back(requests: [Request]) -> HoldBack {
+  (calm, period) = horizon(requests)
+  held = least_held(requests, 3 * (calm + period))
+  most = held.max() else panic("length 0 is always there")
+  if held[..2 * (calm + period)].has(most) { :at_most(most) } else { :unbounded }
+}
+
+test "familiar selections" {
+  expect Slice().drop_last(3).hold_back() == :at_most(3)
+  expect Slice().last(3).hold_back() == :at_most(3)
+  expect Slice().first(5).hold_back() == :at_most(0)
+  expect Slice().first(5).reversed().hold_back() == :at_most(4)
+  expect Slice().step_by(-2).hold_back() == :unbounded
+  expect Slice().reversed().drop_first(3).reversed().hold_back() == :at_most(3)
+}
+
+test "it counts items, and not how far back they lie" {
+  expect Slice().step_by(1000).last(3).hold_back() == :at_most(3)
+  expect Slice().step_by(-2).last(1).hold_back() == :at_most(2)
+}
+
+test "a forward selection piles up if its start depends on a remainder" {
+  expect Slice().step_by(-2).reversed().hold_back() == :unbounded
+}
+
+test "large numbers take no longer" {
+  expect Slice().first(1 << 60).step_by(1 << 10).drop_last(1 << 40).hold_back() == :at_most(1 << 40)
+  expect Slice(Int.min_value()).hold_back() == :at_most(0)
+}
+
+// Backward steps of 2 or more can leave uneven gaps: after four items, `[4::-3]` may still pick
+// positions 0, 1 and 3.
+test "for one slice it's the least possible, or less than a backward step over" {
+  for request in all_requests(7, 4) {
+    said = combined([request]).hold_back()
+    match least_hold_back([request]) {
+      :at_most(least) if request.step < -1 =>
+        expect said is :at_most(count) and least <= count < least - request.step
+      least => expect said == least
+    }
+  }
+}
+
+test "for a chain it's enough, and unbounded only if it has to be" (seed: u64) {
+  requests = random_chain(seed)
+  said = combined(requests).hold_back()
+  match least_hold_back(requests) {
+    :at_most(least) => expect said is :at_most(count) and count >= least
+    :unbounded => expect said == :unbounded
+  }
+}
+
+test "for more than nine chains in ten it's the least possible" {
+  chains = List.filled_by(1000, seed => random_chain(u64(seed)))
+  expect chains.count(requests => combined(requests).hold_back() == least_hold_back(requests)) > 900
+}
