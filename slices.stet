@@ -3,6 +3,8 @@
 
 pub module
 
+part reader
+
 import big { Integer }
 import ./core/cases { Cases, Run }
 import ./core/compose

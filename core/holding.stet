@@ -19,6 +19,10 @@ pub data Stage {
   most_held: Length,
 }
 
+pub fn Stage.wants(self, position: Length) -> Bool {
+  @wanted is some(wanted) and wanted.has(position)
+}
+
 // Returns the stages from last to first. They cover every length that an Int can hold.
 pub fn stages(by_length: Cases, resolve: fn(Length) -> Positions) -> List<Stage> {
   // A selection can be handed on as soon as it has settled, even in the middle of a case.

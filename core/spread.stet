@@ -17,6 +17,10 @@ pub fn widened(spread: Spread?, picked: Positions) -> Spread? {
   }
 }
 
+pub fn Spread.has(self, position: Length) -> Bool {
+  @lowest <= position <= @highest and (@spacing == 0 or (position - @lowest) % @spacing == 0)
+}
+
 // The most positions in `from..end` that `width` neighboring items can have.
 pub fn Spread.most_within(self, from: Length, end: Length, width: Length) -> Length {
   extent = min(min(@highest + 1, end) - from, width)

@@ -1,0 +1,70 @@
+import slices { Reader, Slice }
+import ./model { Request, all_requests, combined, picked_in_turn, random_chain }
+
+// Reads `length` items in one pass, within the room that `hold_back` asks for.
+fn read_once(slice: Slice, length: Size) -> List<Int> {
+  room = slice.hold_back()
+  var reader = Reader<Int>.new(slice), output = List<Int>()
+  for position in 0..length {
+    reader.push(position)
+    while reader.next() is some(item) { output.push(item) }
+    if room is :at_most(count) { expect reader.held_count() <= count }
+    if reader.has_enough() { expect reader.held_count() == 0 }
+  }
+
+  output + reader.finish()
+}
+
+fn check_reading(requests: [Request], longest: Size) {
+  slice = combined(requests)
+  for length in 0..=longest {
+    expect read_once(slice, length) == picked_in_turn(requests, length)
+  }
+}
+
+test "one pass gives every small slice's selection" {
+  for request in all_requests(6, 4) { check_reading([request], 18) }
+}
+
+test "one pass gives a chain's selection" (seed: u64) { check_reading(random_chain(seed), 80) }
+
+test "a reader copes with any Int" (requests: List<Request>) { check_reading(requests, 8) }
+
+test "an item comes out as soon as it can't be among the last two" {
+  var reader = Reader<Text>.new(Slice().drop_last(2))
+  reader.push("a")
+  reader.push("b")
+  expect reader.next() is none
+  reader.push("c")
+  expect reader.next() == "a"
+  expect reader.next() is none
+  expect reader.finish() == []
+}
+
+test "finish returns what was ready but not taken" {
+  var reader = Reader<Int>.new(Slice().step_by(2))
+  for position in 0..5 { reader.push(position) }
+  expect reader.finish() == [0, 2, 4]
+}
+
+test "an endless input can be left once the slice has settled" {
+  var reader = Reader<Int>.new(Slice().first(10).step_by(3).reversed()), position = 0
+  while not reader.has_enough() {
+    reader.push(position)
+    position += 1
+  }
+
+  expect position == 10 and reader.finish() == [9, 6, 3, 0]
+}
+
+unique type Ticket { number: Int }
+
+test "items that can't be copied can be read" {
+  var reader = Reader<Ticket>.new(Slice().last(1))
+  for number in 0..3 { reader.push(Ticket { number }) }
+  expect reader.finish().map(ticket => ticket.number) == [2]
+}
+
+test "a long input needs no more room" {
+  expect read_once(Slice().step_by(1000).last(3), 1_000_000) == [997_000, 998_000, 999_000]
+}
