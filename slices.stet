@@ -8,6 +8,7 @@ part reader
 import big { Integer }
 import ./core/cases { Cases, Run }
 import ./core/compose
+import ./core/describe
 import ./core/holding
 import ./core/numbers { Whole, one }
 import ./core/positions
@@ -269,6 +270,14 @@ pub fn Slice.hold_back(self) -> HoldBack {
   var most = 0
   for stage in @stages() { most = max(most, stage.most_held) }
   :at_most(most)
+}
+
+// How many ranges of lengths this tells apart. Its size, and the time to chain it, grow with that.
+pub fn Slice.case_count(self) -> Size { @by_length.list.size }
+
+// Shows a line for each case, such as "3 <= n: first n - 3, step 1, count 3".
+pub Slice is Shown {
+  fn text(self) -> Text { describe.lines(@by_length, @step).join("\n") }
 }
 
 fn Slice.stages(self) -> List<holding.Stage> {

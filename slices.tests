@@ -56,9 +56,26 @@ test "reversing twice gives back the very same cases" (start: Int?, stop: Int?, 
 }
 
 test "neither a large step nor a long chain needs more cases" {
-  expect Slice().step_by(1_000_000).reversed().by_length.list.size == 2
+  expect Slice().step_by(1_000_000).reversed().case_count() == 2
 
   var slice = Slice()
   for _ in 0..1000 { slice = slice.drop_first(1).reversed() }
   expect slice == Slice(500, -500)
+}
+
+test "a slice shows its cases" {
+  expect "{Slice(-3, 5)}".lines() == [
+    "0 <= n < 1: nothing",
+    "1 <= n < 3: first 0, step 1, count n",
+    "3 <= n < 5: first n - 3, step 1, count 3",
+    "5 <= n < 8: first n - 3, step 1, count 8 - n",
+    "8 <= n: nothing",
+  ]
+}
+
+test "a start is shown with its remainders" {
+  expect "{Slice(step: 10).reversed()}".ends_with(
+    "first n - 1 - (n + 9) % 10, step -10, count (n + 9) / 10"
+  )
+  expect "{Slice(-2, step: -2).last(1)}".ends_with("2 <= n: first n % 2, step -2, count 1")
 }
