@@ -79,3 +79,10 @@ test "a start is shown with its remainders" {
   )
   expect "{Slice(-2, step: -2).last(1)}".ends_with("2 <= n: first n % 2, step -2, count 1")
 }
+
+test "a loop visits the positions in order" (start: Int?, stop: Int?, step: Step, length: u8) {
+  picked = Slice(start, stop, step).resolve(length)
+  var visited = List<Int>()
+  for position in picked { visited.push(position) }
+  expect visited == picked.list()
+}

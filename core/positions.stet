@@ -37,6 +37,25 @@ pub fn Positions.get(self, index: Int) -> Length? {
   if 0 <= index < @count { @first + index * @step } else { none }
 }
 
+pub Positions is Iterator {
+  fn next(edit self) -> Length? {
+    claim result == (old self).get(0)
+    claim @count == max(old @count - 1, 0)
+    claim every index in 0..@count { @at(index) == (old self).at(index + 1) }
+
+    position = try @get(0)
+    prove every index in 0..@count - 1 { @at(index + 1) == @first + @step + index * @step }
+
+    self = match @count {
+      1 => nowhere
+      2 => evenly_spaced(@first + @step, 1, 1)
+      else => evenly_spaced(@first + @step, @step, @count - 1)
+    }
+
+    position
+  }
+}
+
 pub fn Positions.list(self) -> List<Int> {
   claim result.size == @count
   claim every index, position in result { position == @at(index) }
