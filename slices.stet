@@ -3,7 +3,7 @@
 
 pub module
 
-part reader
+part meaning, reader, proofs/chaining
 
 import big { Integer }
 import ./core/cases { Cases, Run }
@@ -70,21 +70,6 @@ pub fn Slice.new(start: Int? = none, stop: Int? = none, step: Step = 1) -> Slice
   span.then(Slice.stride(step))
 }
 
-pub spec fn start_at(start: Int?, step: Int, length: Int) -> Int {
-  index = start else return if step > 0 { 0 } else { length - 1 }
-  clamped_index(index, step, length)
-}
-
-pub spec fn stop_at(stop: Int?, step: Int, length: Int) -> Int {
-  index = stop else return if step > 0 { length } else { -1 }
-  clamped_index(index, step, length)
-}
-
-pub spec fn clamped_index(index: Int, step: Int, length: Int) -> Int {
-  from_front = if index < 0 { index + length } else { index }
-  if step > 0 { max(0, min(from_front, length)) } else { max(-1, min(from_front, length - 1)) }
-}
-
 // The items between two ends, as in `Slice.between(:front(1), :back(3))`.
 pub fn Slice.between(start: End, stop: End) -> Slice {
   claim every n: Whole {
@@ -99,8 +84,7 @@ pub fn Slice.between(start: End, stop: End) -> Slice {
   Slice { by_length: window.between(start, stop), step: one }
 }
 
-// Every item whose distance from the first is a multiple of `step`. A negative step starts at the
-// last item, and goes backward.
+// Python's `[::step]`.
 fn Slice.stride(step: Step) -> Slice {
   claim every n: Whole {
     if n.value >= 0 {
@@ -119,19 +103,6 @@ fn Slice.stride(step: Step) -> Slice {
   Slice { by_length: stride.by_step(step), step: Integer.from_int(step) }
 }
 
-// At this length, the slice picks `start`, `start + step` and so on, until it reaches `stop`.
-pub spec fn Slice.walks(self, length: Int, start: Int, stop: Int, step: Int) -> Bool {
-  count = @count_at(length)
-  not is_short_of(start + count * step, stop, step) and every index in 0..count {
-    @position_at(length, index) == start + index * step
-      and is_short_of(start + index * step, stop, step)
-  }
-}
-
-pub spec fn is_short_of(position: Int, stop: Int, step: Int) -> Bool {
-  if step > 0 { position < stop } else { position > stop }
-}
-
 // What `next` picks from the items that this picks.
 pub fn Slice.then(self, next: Slice) -> Slice {
   // For every length, it picks exactly the positions that the two would pick in turn.
@@ -146,17 +117,6 @@ pub fn Slice.then(self, next: Slice) -> Slice {
   }
 
   Slice { by_length, step }
-}
-
-pub spec fn Slice.is_chain(self, earlier: Slice, later: Slice) -> Bool {
-  every n: Whole {
-    if n.value >= 0 {
-      kept = earlier.count_at(n.value)
-      @count_at(n.value) == later.count_at(kept) and every index in 0..@count_at(n.value) {
-        @position_at(n.value, index) == earlier.position_at(n.value, later.position_at(kept, index))
-      }
-    }
-  }
 }
 
 // The same items in the opposite order.
@@ -249,16 +209,6 @@ pub fn Slice.settles_at(self) -> Length? {
   least
 }
 
-pub spec fn Slice.is_settled_from(self, from: Int) -> Bool {
-  from >= 0 and every n: Whole { n.value < from or @picks_alike(n.value, from) }
-}
-
-pub spec fn Slice.picks_alike(self, length: Int, other_length: Int) -> Bool {
-  @count_at(length) == @count_at(other_length) and every index in 0..@count_at(length) {
-    @position_at(length, index) == @position_at(other_length, index)
-  }
-}
-
 // Returns how many items a reader needs room for, if it sees each item once, hands the selection on
 // in order, and learns the length only at the end. That's always enough, and usually the least
 // possible. README.md says when it's more.
@@ -285,25 +235,3 @@ fn Slice.stages(self) -> List<holding.Stage> {
 }
 
 fn narrow(number: Integer) -> Int { number.to_int() else panic("it's no larger than the length") }
-
-spec fn picks_in_turn(run: Run, step: Integer, earlier: Slice, later: Slice, length: Int) -> Bool {
-  every index in 0..run.count.at(length) {
-    position = run.first.at(length) + index * step.value()
-    0 <= position < length
-      and position
-        == earlier.position_at(length, later.position_at(earlier.count_at(length), index))
-  }
-}
-
-proof fn nested_positions(run: Run, step: Integer, earlier: Slice, later: Slice, length: Int) {
-  require length >= 0, step.value() == earlier.step.value() * later.step.value()
-  require compose.is_chain_at(run, earlier.by_length, earlier.step, later.by_length, length)
-  claim picks_in_turn(run, step, earlier, later, length)
-
-  kept = earlier.count_at(length)
-  prove every index in 0..run.count.at(length) { 0 <= later.position_at(kept, index) < kept }
-  prove every index in 0..run.count.at(length) {
-    run.first.at(length) + index * step.value()
-      == earlier.position_at(length, later.position_at(kept, index))
-  }
-}
