@@ -55,9 +55,15 @@ pub fn Reader.held_count(self) -> Size { @held.size }
 fn Reader.stage(self) -> read holding.Stage { @stages[@stages.size - 1] }
 
 fn Reader.begin_next_stage(edit self) {
+  earlier_spacing = @stage().wanted?.spacing
   @stages.pop()
   stage = @stage()
-  @held.retain(held => stage.wants(held.position))
+
+  // Each stage wants a part of what the one before did. Unless the spacing widens, only the ends
+  // differ, so many stages don't mean many passes over all that's held.
+  if stage.wanted?.spacing != earlier_spacing { @held.retain(held => stage.wants(held.position)) }
+  while @held.first() is some(oldest) and not stage.wants(oldest.position) { _ = @held.pop_front() }
+  while @held.last() is some(newest) and not stage.wants(newest.position) { _ = @held.pop_back() }
   if stage.is_steady { @release_all_picked() }
 }
 
