@@ -16,3 +16,11 @@
 3. I'm told that a slice is independent of length only when no sufficiently long input could change
    its selection.
 4. If I have room for as many items as I'm told to hold back, one pass gives me the whole selection.
+
+## Other rules
+- Independence is about positions counted from the front, so "the last three" depends on length. A
+  slice that picks nothing from some length on is independent.
+- A slice that settles only beyond the largest Int is independent, but `settles_at()` is none.
+- A number from `hold_back()` covers the lengths that an Int can hold.
+- `Positions` with fewer than two items have a step of 1, and empty ones begin at 0, so equal
+  selections compare equal.

@@ -1,3 +1,101 @@
 # slices
 A Stet package for selections such as "all but the last three" or "every second one backward", which
 combine into one value before the sequence's length is known.
+
+Add it to your program with `stet add PATH-TO-THIS-FOLDER local/slices`.
+
+```stet
+import local/slices { Reader, Slice }
+
+test "all but the last three, and then every second one backward" {
+  view = Slice().drop_last(3).step_by(-2)
+
+  expect view.resolve(10).list() == [6, 4, 2, 0]
+  expect view.pick([10, 11, 12, 13, 14, 15, 16]) == [13, 11]
+  expect not view.is_independent_of_length()
+  expect view.hold_back() == :unbounded
+}
+
+test "all but the last three, in one pass" {
+  view = Slice(stop: -3)
+  expect view.hold_back() == :at_most(3)
+
+  var reader = Reader<Int>.new(view), output = List<Int>()
+  for item in 10..15 {
+    reader.push(item)
+    while reader.next() is some(ready) { output.push(ready) }
+  }
+
+  expect output + reader.finish() == [10, 11]
+}
+```
+
+demo/main.stet is a whole program to start from.
+
+## Calls
+| To build | Picks |
+|-|-|
+| `Slice()` | Everything. |
+| `Slice(start, stop, step)` | What Python's `[start:stop:step]` does. Any of the three can be left out. |
+| `Slice.between(:front(1), :back(3))` | The items between two ends. Unlike -0, `:back(0)` is the back. |
+| `s.then(t)` | What `t` picks from the items that `s` picks. |
+| `s.reversed()` | The same items in the opposite order. |
+| `s.first(k)`, `s.last(k)` | The first or last `k` of them, or all if there are fewer. |
+| `s.drop_first(k)`, `s.drop_last(k)` | All but those. |
+| `s.step_by(k)` | Every `k`th from the first, or backward from the last if `k` is negative. |
+
+A step of 0 or a negative count is a caller's mistake, and panics. Check a number from outside with
+`Step.of(k)` or `Length.of(k)`. Any other Int will do, and no chain overflows.
+
+| To ask | Returns |
+|-|-|
+| `s.resolve(length)` | `Positions`, with `first`, `step`, `count`, `get(i)` and `list()`. A `for` can loop over it. |
+| `s.pick(items)` | A copy of the picked items. |
+| `s.is_independent_of_length()` | Whether all sufficiently long inputs give the same positions. |
+| `s.settles_at()` | The least length from which they do, or none. |
+| `s.hold_back()` | How many items a one-pass reader needs room for: `:at_most(k)` or `:unbounded`. |
+| `Reader<T>.new(s)` | Such a reader, with `push(item)`, `next()`, `finish()` and `held_count()`. Its `has_enough()` says that you can stop reading. |
+| `"{s}"`, `s.case_count()` | The cases, and how many there are. |
+
+## Cases
+A slice doesn't remember its steps. It keeps a case for each range of lengths, whose formulas may use
+remainders. This is `Slice().drop_first(1).step_by(2).last(3).reversed()`, where `n` is the length:
+
+    0 <= n < 2: nothing
+    2 <= n < 6: first n - 1 - n % 2, step -2, count n / 2
+    6 <= n: first n - 1 - n % 2, step -2, count 3
+
+Large ends and steps need no more cases than small ones, and resolving a short chain takes about
+100 ns at any length. A request adds a few cases at most, until the chain has one like `[-a:b]`, whose
+count rises and then falls. A chain of those can pick and unpick items twice as often with each
+request, and then its cases double too. So if strangers send the requests, put a limit on
+`case_count()`.
+
+## How much to hold back
+`hold_back()` counts items, so the last three of every thousandth need room for 3. The number is
+always enough, and it's `:unbounded` only if no number would be.
+
+It's the least that any reader could manage for a single request, unless that steps backward by 2 or
+more, when it may be over by less than one step. It's also the least for about 19 in 20 small random
+chains. The others get a larger number, mostly because the items that could still be picked are
+unevenly spaced, and the reader keeps those in between. `[:1001][::-1000]` gets 1000, where 2 would do.
+
+## What's proved
+For every length:
+- A slice picks what the first table says. A combined slice picks exactly the positions that its steps
+  would pick in turn, in the same order.
+- No resolved position is out of bounds. Resolving never panics, short of running out of stack or
+  memory.
+- A slice is declared independent of length only when no sufficiently long input could change its
+  selection, even one that's too long for an Int. A length from `settles_at()` is the least from which
+  the selection stays the same.
+
+The proofs rely on the claims of Stet's big integers, and `pick` is proved for lists of Int.
+
+## What's only tested
+These are compared with a model that slices real lists, for every small request and for random chains:
+- That building a slice, and asking whether it's independent, always come to an answer.
+- That every slice which is independent of length is declared so.
+- All that's said of `hold_back()` and `Reader`.
+
+The number of cases, and their text, are tested on examples.
