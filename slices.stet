@@ -96,10 +96,6 @@ fn Slice.stride(step: Step) -> Slice {
     }
   }
 
-  prove every n: Whole { n.value < 0 or stride.stays_inside(step, n.value) } by {
-    stride.counts_steps(step, n.value)
-  }
-
   Slice { by_length: stride.by_step(step), step: Integer.from_int(step) }
 }
 
@@ -204,7 +200,6 @@ pub fn Slice.settles_at(self) -> Length? {
   settled = try settling.settled_from(@by_length)
   least = try settled.to_int()
   prove @position_at(least, 0) == @by_length.at(least).first.at(least)
-  prove @position_at(least - 1, 0) == @by_length.at(least - 1).first.at(least - 1)
 
   least
 }

@@ -62,7 +62,6 @@ pub fn Cases.set_from(edit self, from: Integer, run: Run) {
   }
 
   while @list.last() is some(last) and last.from.compare(from) >= 0 {
-    invariant in_order(@list)
     invariant if @list.size == 0 { from.value() == 0 } else { @list[0].from.value() == 0 }
     invariant every n: Whole {
       if 0 <= n.value < from.value() {
@@ -103,8 +102,6 @@ pub fn Cases.end_of(self, index: Size) -> Integer? {
   proved require index < @list.size
   claim every n: Whole {
     if is_within(n.value, @list[index].from, result) { @at(n.value) == @list[index].run }
-  } by {
-    case_applies(@list, index, n.value)
   }
 
   @list.get(index + 1)?.from

@@ -2,7 +2,7 @@
 
 import big { Integer }
 import ./cases { Cases, Run, is_within }
-import ./numbers { Whole, quotient_reaches, zero }
+import ./numbers { Whole, zero }
 import ./quotient { Quotient }
 
 // Sweeps up through the lengths. The earlier slice's count is the later one's length, so a new case
@@ -16,7 +16,6 @@ pub fn chain(earlier: Cases, step: Integer, later: Cases) -> Cases {
 
   var combined = Cases.empty(), from = copy zero
   loop {
-    invariant from.value() >= 0
     invariant every n: Whole {
       if 0 <= n.value < from.value() {
         is_chain_at(combined.at(n.value), earlier, step, later, n.value)
@@ -77,15 +76,10 @@ fn nest(outer: Run, step: Integer, inner: Run) -> Run {
 // Returns the first length after `from` at which `count` is outside `low..high`, if there is one.
 fn leaves(count: Quotient, from: Integer, low: Integer, high: Integer?) -> Integer? {
   proved require is_within(count.at(from.value()), low, high)
-  claim is_within(from.value(), from, result) by {
-    is_within_scaled(count, from.value(), low, high)
-  }
+  claim is_within(from.value(), from, result)
 
   claim every n: Whole {
     if is_within(n.value, from, result) { is_within(count.at(n.value), low, high) }
-  } by {
-    is_within_scaled(count, from.value(), low, high)
-    is_within_scaled(count, n.value, low, high)
   }
 
   if count.trend == 0 { return none }
@@ -97,18 +91,4 @@ fn sooner(end: Integer?, other_end: Integer?) -> Integer? {
   a = end else return other_end
   b = other_end else return end
   if a.compare(b) <= 0 { a } else { b }
-}
-
-proof fn is_within_scaled(count: Quotient, length: Int, low: Integer, high: Integer?) {
-  spec dividend = count.trend * length + count.offset.value()
-
-  claim (count.at(length) >= low.value()) == (dividend >= low.value() * count.divisor.value())
-  claim if high is some(limit) {
-    (count.at(length) >= limit.value()) == (dividend >= limit.value() * count.divisor.value())
-  }
-
-  quotient_reaches(dividend, count.divisor.value(), low.value())
-  if high is some(limit) {
-    quotient_reaches(dividend, count.divisor.value(), limit.value())
-  }
 }

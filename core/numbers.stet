@@ -30,23 +30,10 @@ pub fn larger(a: Integer, b: Integer) -> Integer {
   if a.compare(b) >= 0 { a } else { b }
 }
 
-pub proof fn quotient_reaches(number: Int, divisor: Int, limit: Int) {
-  require divisor > 0
-  claim (rounded_down(number, divisor) >= limit) == (number >= limit * divisor)
-
-  scaling_keeps_order(rounded_down(number, divisor), limit, divisor)
-}
-
 // Two divisions in a row, with an addition between them, are one division.
 pub proof fn divisions_combine(number: Int, first: Int, offset: Int, second: Int) {
   require first > 0, second > 0
   claim first * second > 0
   claim rounded_down(rounded_down(number, first) + offset, second)
     == rounded_down(number + offset * first, first * second)
-
-  quotient = rounded_down(rounded_down(number, first) + offset, second)
-  quotient_reaches(number, first, quotient * second - offset)
-  quotient_reaches(number, first, quotient * second + second - offset)
-  quotient_reaches(number + offset * first, first * second, quotient)
-  quotient_reaches(number + offset * first, first * second, quotient + 1)
 }

@@ -1,9 +1,7 @@
 // How the number of items that a slice picks follows the length.
 
 import big { Integer }
-import ./numbers {
-  Whole, divide_down, divisions_combine, one, quotient_reaches, rounded_down, zero,
-}
+import ./numbers { Whole, divide_down, divisions_combine, one, rounded_down, zero }
 
 // Whether a number falls, stays level or rises as the length grows.
 pub type Trend = Int where -1 <= it <= 1
@@ -78,9 +76,6 @@ pub fn Quotient.level_since(self, length: Integer) -> Integer {
   claim result.value() <= length.value()
   claim every n: Whole {
     if result.value() <= n.value <= length.value() { @at(n.value) == @at(length.value()) }
-  } by {
-    quotient_reaches(@trend * n.value + @offset.value(), @divisor.value(), @at(length.value()))
-    quotient_reaches(@trend * n.value + @offset.value(), @divisor.value(), @at(length.value()) + 1)
   }
 
   if @trend == 0 { return zero }

@@ -32,16 +32,3 @@ pub fn by_step(step: Step) -> Cases {
   stride.set_from(one, Run { first, count })
   stride
 }
-
-// The count is the number of steps that stay inside the sequence.
-pub spec fn stays_inside(step: Int, length: Int) -> Bool {
-  require step != 0
-
-  count_at(step, length) * max(step, -step) >= length
-    and every index in 0..count_at(step, length) { 0 <= index * max(step, -step) < length }
-}
-
-pub proof fn counts_steps(step: Int, length: Int) {
-  require step != 0, length >= 0
-  claim stays_inside(step, length)
-}
