@@ -1,5 +1,7 @@
 import slices { HoldBack, Slice }
-import ./model { Request, all_requests, combined, horizon, least_held, random_chain }
+import ./model {
+  Request, all_requests, combined, horizon, least_held, random_chain, striding_chain,
+}
 
 fn least_hold_back(requests: [Request]) -> HoldBack {
   (calm, period) = horizon(requests)
@@ -44,13 +46,17 @@ test "for one slice it's the least possible, or less than a backward step over" 
   }
 }
 
-test "for a chain it's enough, and unbounded only if it has to be" (seed: u64) {
-  requests = random_chain(seed)
+fn check_enough(requests: [Request]) {
   said = combined(requests).hold_back()
   match least_hold_back(requests) {
     :at_most(least) => expect said is :at_most(count) and count >= least
     :unbounded => expect said == :unbounded
   }
+}
+
+test "for a chain it's enough, and unbounded only if it has to be" (seed: u64) {
+  check_enough(random_chain(seed))
+  check_enough(striding_chain(seed))
 }
 
 test "for more than nine chains in ten it's the least possible" {

@@ -75,6 +75,40 @@ fn random_end(edit rng: random.Rng) -> Int? {
   if rng.below(2) == 0 { none } else { rng.below(19) - 9 }
 }
 
+// A chain of up to seven requests that stride by up to 7 from either end, so that its start depends
+// on several remainders at once. Most end by keeping a few items, so that a reader has to choose.
+pub fn striding_chain(seed: u64) -> List<Request> {
+  var rng = random.new(seed), requests = List<Request>()
+  if rng.below(2) == 0 { requests.push(random_window(edit rng)) }
+
+  var period = 1
+  for _ in 0..2 + rng.below(4) {
+    gap = 1 + rng.below(min(7, longest_period / period))
+    period *= gap
+    (start, step) = (rng.below(3), if rng.below(4) == 0 { gap } else { -gap })
+    requests.push(Request { start: if step > 0 { start } else { -1 - start }, step })
+  }
+
+  match rng.below(4) {
+    0 => requests.push(Request { start: -1 - rng.below(3) })
+    1 => requests.push(Request { stop: 1 + rng.below(3) })
+    2 => requests.push(Request { stop: -1 - rng.below(3) })
+    else => {}
+  }
+
+  requests
+}
+
+// The model's work grows with the square of the steps' product.
+const longest_period = 60
+
+fn random_window(edit rng: random.Rng) -> Request {
+  Request {
+    start: if rng.below(2) == 0 { none } else { -1 - rng.below(100) },
+    stop: 1 + rng.below(100),
+  }
+}
+
 // Returns a length that's past the reach of all the requests' ends, and the product of their steps.
 // From that length on, the selection changes in the same way in each such period.
 pub fn horizon(requests: [Request]) -> (Int, Int) {

@@ -1,5 +1,5 @@
 import slices { Reader, Slice }
-import ./model { Request, all_requests, combined, picked_in_turn, random_chain }
+import ./model { Request, all_requests, combined, picked_in_turn, random_chain, striding_chain }
 
 // Reads `length` items in one pass, within the room that `hold_back` asks for.
 fn read_once(slice: Slice, length: Size) -> List<Int> {
@@ -27,6 +27,26 @@ test "one pass gives every small slice's selection" {
 }
 
 test "one pass gives a chain's selection" (seed: u64) { check_reading(random_chain(seed), 80) }
+
+test "one pass gives a striding chain's selection" (seed: u64) {
+  check_reading(striding_chain(seed), 200)
+}
+
+test "one pass keeps a start that's highest just before a remainder's last turn" {
+  check_reading([Request { stop: 24 }, Request { step: -7 }, Request { step: -2 }], 30)
+}
+
+test "one pass keeps a start that depends on three quotients" {
+  check_reading(
+    [
+      Request { step: -1 },
+      Request { start: 1, step: 3 },
+      Request { step: -5 },
+      Request { start: -3 },
+    ],
+    200,
+  )
+}
 
 test "a reader copes with any Int" (requests: List<Request>) { check_reading(requests, 8) }
 

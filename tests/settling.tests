@@ -1,5 +1,7 @@
 import slices { Slice }
-import ./model { Request, all_requests, combined, horizon, picked_in_turn, random_chain }
+import ./model {
+  Request, all_requests, combined, horizon, picked_in_turn, random_chain, striding_chain,
+}
 
 fn check_settling(requests: [Request]) {
   (calm, period) = horizon(requests)
@@ -16,7 +18,10 @@ test "every small slice settles just when the model does" {
   for request in all_requests(6, 4) { check_settling([request]) }
 }
 
-test "a chain settles just when the model does" (seed: u64) { check_settling(random_chain(seed)) }
+test "a chain settles just when the model does" (seed: u64) {
+  check_settling(random_chain(seed))
+  check_settling(striding_chain(seed))
+}
 
 test "a position that stays near the front can still depend on a remainder" {
   slice = Slice().step_by(-1000).last(1)
