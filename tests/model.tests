@@ -121,6 +121,15 @@ pub fn horizon(requests: [Request]) -> (Int, Int) {
   (calm, period)
 }
 
+// The least length from which the selection stays the same, or none if it never does.
+pub fn settling_length(requests: [Request]) -> Int? {
+  (calm, period) = horizon(requests)
+  final = picked_in_turn(requests, calm + period)
+  var from = calm + period
+  while from > 0 and picked_in_turn(requests, from - 1) == final { from -= 1 }
+  if from <= calm { from } else { none }
+}
+
 // For each number of items read, up to `longest`, the fewest that any reader could be holding:
 // those that some longer input would pick, less those that every such input's selection begins
 // with.

@@ -1,5 +1,7 @@
 import slices { Reader, Slice }
-import ./model { Request, all_requests, combined, picked_in_turn, random_chain, striding_chain }
+import ./model {
+  Request, all_requests, combined, picked_in_turn, random_chain, settling_length, striding_chain,
+}
 
 // Reads `length` items in one pass, within the room that `hold_back` asks for.
 fn read_once(slice: Slice, length: Size) -> List<Int> {
@@ -75,6 +77,26 @@ test "an endless input can be left once the slice has settled" {
   }
 
   expect position == 10 and reader.finish() == [9, 6, 3, 0]
+}
+
+test "a reader has enough just when no longer input would change the selection" (seed: u64) {
+  requests = each(random_chain(seed), striding_chain(seed))
+  from = settling_length(requests)
+  var reader = Reader<Int>.new(combined(requests))
+  for length in 0..1000 {
+    expect reader.has_enough() == (from is some(least) and length >= least)
+    reader.push(length)
+  }
+}
+
+test "a reader that holds nothing still needs the rest of a long input" {
+  var reader =
+    Reader<Int>.new(each(Slice(), Slice(step: 1000), Slice(1 << 50), Slice().first(1 << 50)))
+  for position in 0..100_000 {
+    reader.push(position)
+    _ = reader.next()
+    expect not reader.has_enough()
+  }
 }
 
 unique type Ticket { number: Int }

@@ -1,17 +1,10 @@
 import slices { Slice }
-import ./model {
-  Request, all_requests, combined, horizon, picked_in_turn, random_chain, striding_chain,
-}
+import ./model { Request, all_requests, combined, random_chain, settling_length, striding_chain }
 
 fn check_settling(requests: [Request]) {
-  (calm, period) = horizon(requests)
-  final = picked_in_turn(requests, calm + period)
-  var from = calm + period
-  while from > 0 and picked_in_turn(requests, from - 1) == final { from -= 1 }
-
-  slice = combined(requests)
-  expect slice.is_independent_of_length() == (from <= calm)
-  expect slice.settles_at() == if from <= calm { from } else { none }
+  (slice, from) = (combined(requests), settling_length(requests))
+  expect slice.is_independent_of_length() == (from is not none)
+  expect slice.settles_at() == from
 }
 
 test "every small slice settles just when the model does" {
