@@ -33,6 +33,27 @@ test "large numbers take no longer" {
   expect Slice(Int.min_value()).hold_back() == :at_most(0)
 }
 
+test "it's exact at every size that an Int can hold" {
+  count = (1 << each(0..63)) + each(0, 1)
+  expect Slice().last(count).hold_back() == :at_most(count)
+  expect Slice().first(count).reversed().hold_back() == :at_most(count - 1)
+  expect Slice().step_by(count).last(1).hold_back() == :at_most(1)
+
+  // It needs no room for items that even the longest input would drop.
+  expect Slice().drop_last(count).hold_back() == :at_most(min(count, Int.max_value() - count))
+
+  // This ends on one of the first `count` items. If that's the very first, it can go at once.
+  expect Slice().step_by(-count).last(1).hold_back() == :at_most(if count == 1 { 0 } else { count })
+}
+
+test "the longest input sets the limit" {
+  most = Int.max_value()
+  expect Slice().last(most - 1).hold_back() == :at_most(most - 1)
+
+  // No input has more items than this, so each can be handed on as it comes.
+  expect Slice().last(most).hold_back() == :at_most(0)
+}
+
 // Backward steps of 2 or more can leave uneven gaps: after four items, `[4::-3]` may still pick
 // positions 0, 1 and 3.
 test "for one slice it's the least possible, or less than a backward step over" {
