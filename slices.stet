@@ -28,6 +28,7 @@ pub type HoldBack = at_most(Length) | unbounded
 // A selection from a sequence of any length.
 pub type Slice { by_length: Cases, step: Integer }
   claim @step.value() != 0
+  claim @by_length.is_regular(@step.value())
   claim every n: Whole {
     if n.value >= 0 { 0 <= @count_at(n.value) <= n.value }
   }

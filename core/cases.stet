@@ -3,10 +3,19 @@
 import big { Integer }
 import ./formula { Formula }
 import ./numbers { Whole, zero }
+import ./odometer { can_add_wheel, is_odometer }
 import ./quotient { Quotient }
 
 // Where a selection starts, and how many items it has.
 pub data Run { first: Formula, count: Quotient }
+
+// The start is an odometer, and the count is level or could be its next wheel. So the position just
+// past the selection is an odometer too.
+pub spec fn Run.is_geared(self, step: Int) -> Bool {
+  opaque
+
+  is_odometer(@first.terms) and (@count.trend == 0 or can_add_wheel(@first.terms, step, @count))
+}
 
 // A case lasts until the next one begins, and the last one never ends.
 pub data Case { from: Integer, run: Run }
@@ -34,6 +43,15 @@ pub spec fn run_at(list: [Case], length: Int) -> Run {
 
 pub spec fn Cases.at(self, length: Int) -> Run { run_at(@list, length) }
 
+// Every run is geared, and one that isn't empty throughout is never empty where it applies.
+pub spec fn Cases.is_regular(self, step: Int) -> Bool {
+  every n: Whole { n.value < 0 or is_regular_at(@at(n.value), step, n.value) }
+}
+
+pub spec fn is_regular_at(run: Run, step: Int, length: Int) -> Bool {
+  run.is_geared(step) and (run.count.trend == 0 or run.count.at(length) > 0)
+}
+
 // An end of none is never reached.
 pub spec fn is_within(length: Int, from: Integer, end: Integer?) -> Bool {
   from.value() <= length and if end is some(limit) { length < limit.value() } else { true }
@@ -41,6 +59,7 @@ pub spec fn is_within(length: Int, from: Integer, end: Integer?) -> Bool {
 
 pub fn Run.empty() -> Run {
   claim every n: Whole { result.count.at(n.value) == 0 }
+  claim result.count.trend == 0 and result.first.terms.is_empty()
 
   Run { first: Formula.fixed(zero), count: Quotient.linear(0, zero) }
 }
@@ -48,6 +67,7 @@ pub fn Run.empty() -> Run {
 // Picks nothing at any length.
 pub fn Cases.empty() -> Cases {
   claim every n: Whole { result.at(n.value).count.at(n.value) == 0 }
+  claim every n: Whole { result.at(n.value) == Run.empty() }
 
   Cases { list: [Case { from: zero, run: Run.empty() }] }
 }

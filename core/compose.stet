@@ -3,6 +3,7 @@
 import big { Integer }
 import ./cases { Cases, Run, is_within }
 import ./numbers { Whole, zero }
+import ./odometer { next_wheel_fits }
 import ./quotient { Quotient }
 
 // Sweeps up through the lengths. The earlier slice's count is the later one's length, so a new case
@@ -14,11 +15,23 @@ pub fn chain(earlier: Cases, step: Integer, later: Cases) -> Cases {
     n.value < 0 or is_chain_at(result.at(n.value), earlier, step, later, n.value)
   }
 
+  claim every later_step: Whole {
+    if earlier.is_regular(step.value()) and later.is_regular(later_step.value) {
+      result.is_regular(step.value() * later_step.value)
+    }
+  }
+
   var combined = Cases.empty(), from = copy zero
   loop {
     invariant every n: Whole {
       if 0 <= n.value < from.value() {
         is_chain_at(combined.at(n.value), earlier, step, later, n.value)
+      }
+    }
+
+    invariant every n: Whole {
+      if 0 <= n.value < from.value() {
+        stays_regular(combined.at(n.value), earlier, step, later, n.value)
       }
     }
 
@@ -46,12 +59,30 @@ pub spec fn is_nested_at(run: Run, outer: Run, step: Integer, inner: Run, length
       or run.first.at(length) == outer.first.at(length) + step.value() * inner.first.at(kept))
 }
 
+spec fn stays_regular(run: Run, earlier: Cases, step: Integer, later: Cases, length: Int) -> Bool {
+  outer = earlier.at(length)
+  is_geared_from(run, outer, step, later.at(outer.count.at(length)))
+}
+
+// The run is geared if the two that it was made from are.
+spec fn is_geared_from(run: Run, outer: Run, step: Integer, inner: Run) -> Bool {
+  (inner.count.trend != 0 or run.count.trend == 0) and every inner_step: Whole {
+    if outer.is_geared(step.value()) and inner.is_geared(inner_step.value) {
+      run.is_geared(step.value() * inner_step.value)
+    }
+  }
+}
+
 // Returns the combined run at the length `from`, and the length at which it ends.
 fn case_from(from: Integer, earlier: Cases, step: Integer, later: Cases) -> (Run, Integer?) {
   proved require from.value() >= 0, earlier.at(from.value()).count.at(from.value()) >= 0
   claim is_within(from.value(), from, result.1)
   claim every n: Whole {
     if is_within(n.value, from, result.1) { is_chain_at(result.0, earlier, step, later, n.value) }
+  }
+
+  claim every n: Whole {
+    if is_within(n.value, from, result.1) { stays_regular(result.0, earlier, step, later, n.value) }
   }
 
   outer_index = earlier.find(from)
@@ -64,13 +95,37 @@ fn case_from(from: Integer, earlier: Cases, step: Integer, later: Cases) -> (Run
 
 fn nest(outer: Run, step: Integer, inner: Run) -> Run {
   claim every n: Whole { is_nested_at(result, outer, step, inner, n.value) }
+  claim is_geared_from(result, outer, step, inner)
 
   // Empty runs all look the same, so that neighboring ones merge.
   if inner == Run.empty() { return Run.empty() }
 
   var first = outer.first
   first.add_substituted(step, inner.first, outer.count)
-  Run { first, count: inner.count.substitute(outer.count) }
+  run = Run { first, count: inner.count.substitute(outer.count) }
+  prove every inner_step: Whole {
+    if outer.is_geared(step.value()) and inner.is_geared(inner_step.value) {
+      run.is_geared(step.value() * inner_step.value)
+    }
+  } by {
+    unfold outer.is_geared(step.value())
+    unfold inner.is_geared(inner_step.value)
+    unfold run.is_geared(step.value() * inner_step.value)
+    if run.count.trend != 0 {
+      next_wheel_fits(
+        run.first.terms,
+        outer.first.terms.size,
+        inner.first.terms,
+        outer.count,
+        step.value(),
+        inner_step.value,
+        inner.count,
+        run.count,
+      )
+    }
+  }
+
+  run
 }
 
 // Returns the first length after `from` at which `count` is outside `low..high`, if there is one.

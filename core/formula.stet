@@ -5,7 +5,12 @@
 
 import big { Integer }
 import ./numbers { Whole, one, zero }
+import ./odometer {
+  nesting_begins, can_add_wheel, nesting_goes_on, next_wheel_fits, inner_wheel, is_continued,
+  is_odometer, is_plain_wheel, same_wheel,
+}
 import ./quotient { Quotient }
+import ./wheels { drives, sign_at }
 
 pub data Term { weight: Integer, quotient: Quotient }
 
@@ -21,6 +26,7 @@ pub spec fn Formula.at(self, length: Int) -> Int { @constant.value() + total(@te
 
 pub fn Formula.fixed(constant: Integer) -> Formula {
   claim every n: Whole { result.at(n.value) == constant.value() }
+  claim result.terms.is_empty()
 
   Formula { constant, terms: [] }
 }
@@ -44,6 +50,11 @@ pub fn Formula.add(edit self, weight: Integer, quotient: Quotient) {
     @at(n.value) == (old self).at(n.value) + weight.value() * quotient.at(n.value)
   }
 
+  claim if quotient.trend == 0 { @terms == old @terms }
+  claim if can_add_wheel(old @terms, weight.value(), quotient) {
+    can_add_wheel(@terms, -weight.value(), quotient)
+  }
+
   if quotient.trend == 0 {
     @constant = @constant.add(weight.mul(quotient.evaluate(zero)))
   } else if quotient.trend > 0 {
@@ -59,9 +70,15 @@ fn Formula.add_rising(edit self, weight: Integer, quotient: Quotient) {
     @at(n.value) == (old self).at(n.value) + weight.value() * quotient.at(n.value)
   }
 
+  claim if quotient.trend > 0 and can_add_wheel(old @terms, weight.value(), quotient) {
+    can_add_wheel(@terms, -weight.value(), quotient)
+  }
+
   initial = quotient.evaluate(zero)
   growth = quotient.add_and_divide(initial.neg(), one)
   prove every n: Whole { quotient.at(n.value) == growth.at(n.value) + initial.value() }
+  prove if quotient.trend > 0 { is_plain_wheel(growth) }
+  prove drives(quotient, growth) and drives(growth, quotient)
 
   @constant = @constant.add(weight.mul(initial))
   collect(edit @terms, Term { weight, quotient: growth })
@@ -72,12 +89,26 @@ fn collect(edit terms: List<Term>, added: Term) {
     total(terms, n.value) == total(old terms, n.value) + added.at(n.value)
   }
 
+  spec fits = is_plain_wheel(added.quotient)
+    and can_add_wheel(old terms, added.weight.value(), added.quotient)
+  claim if fits { can_add_wheel(terms, -added.weight.value(), added.quotient) }
+
+  // Only the slowest wheel can be the same as the new one, and then their weights cancel.
+  prove every term in terms {
+    if fits and term.quotient.divisor.value() == added.quotient.divisor.value() {
+      term.quotient == added.quotient
+    }
+  } by {
+    same_wheel(term.quotient, added.quotient)
+  }
+
   index = terms.find_where(term => term.quotient == added.quotient) else {
     terms.push(added)
     return
   }
 
   weight = terms[index].weight.add(added.weight)
+  prove if fits { index == terms.size - 1 and weight.value() == 0 }
   if weight.is_zero() { terms.remove(index) } else { terms[index].weight = weight }
 }
 
@@ -87,7 +118,12 @@ pub fn Formula.add_substituted(edit self, scale: Integer, other: Formula, length
     @at(n.value) == (old self).at(n.value) + scale.value() * other.at(length.at(n.value))
   }
 
+  spec fits = can_add_wheel(old @terms, scale.value(), length) and is_odometer(other.terms)
+  claim if length.trend == 0 { @terms == old @terms }
+  claim if fits { is_continued(@terms, (old @terms).size, other.terms, length) }
+
   @constant = @constant.add(scale.mul(other.constant))
+  proof if fits { nesting_begins(@terms, other.terms[..0], length) }
   for index, term in other.terms {
     invariant every n: Whole {
       @at(n.value)
@@ -96,6 +132,28 @@ pub fn Formula.add_substituted(edit self, scale: Integer, other: Formula, length
         )
     }
 
-    @add(scale.mul(term.weight), term.quotient.substitute(length))
+    invariant if length.trend == 0 { @terms == old @terms }
+    invariant if fits {
+      is_continued(@terms, (old @terms).size, other.terms[..index], length)
+    }
+
+    (weight, wheel) = (scale.mul(term.weight), term.quotient.substitute(length))
+    spec before = @terms
+    @add(weight, wheel)
+    proof if fits {
+      inner_wheel(other.terms, index)
+      next_wheel_fits(
+        before,
+        (old @terms).size,
+        other.terms[..index],
+        length,
+        scale.value(),
+        term.weight.value(),
+        term.quotient,
+        wheel,
+      )
+      prove sign_at(@terms.size) == -sign_at(before.size)
+      nesting_goes_on(@terms, (old @terms).size, other.terms[..index + 1], length, wheel)
+    }
   }
 }

@@ -60,6 +60,8 @@ pub fn Quotient.add_and_divide(self, offset: Integer, divisor: Integer) -> Quoti
 // This quotient, with `length` put in place of the length.
 pub fn Quotient.substitute(self, length: Quotient) -> Quotient {
   claim every n: Whole { result.at(n.value) == @at(length.at(n.value)) }
+  claim result.trend == @trend * length.trend
+  claim result.trend == 0 or result.divisor.value() == length.divisor.value() * @divisor.value()
 
   // A constant has just one spelling, so that cases which agree can be merged.
   if @trend == 0 or length.trend == 0 {

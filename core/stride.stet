@@ -4,8 +4,10 @@ import big { Integer }
 import ./cases { Cases, Run }
 import ./formula { Formula }
 import ./numbers { Whole, one, rounded_down, zero }
+import ./odometer { can_add_wheel }
 import ./positions { Step }
 import ./quotient { Quotient }
+import ./wheels { drives }
 
 pub spec fn count_at(step: Int, length: Int) -> Int {
   require step != 0
@@ -23,10 +25,19 @@ pub fn by_step(step: Step) -> Cases {
     }
   }
 
+  claim result.is_regular(step)
+
   var first = Formula.fixed(zero)
-  if step < 0 { first.add(one, Quotient.linear(1, one.neg())) }
+  last_item = Quotient.linear(1, one.neg())
+  prove can_add_wheel(first.terms, 1, last_item)
+  if step < 0 { first.add(one, last_item) }
   gap = Integer.from_int(step).abs()
   count = Quotient.linear(1, zero).add_and_divide(gap.sub_int(1), gap)
+  prove drives(last_item, count)
+  prove step > 0 or can_add_wheel(first.terms, -1, last_item)
+  prove can_add_wheel(first.terms, step, count)
+  prove Run { first, count }.is_geared(step)
+  prove every n: Whole { n.value < 1 or count.at(n.value) > 0 }
 
   var stride = Cases.empty()
   stride.set_from(one, Run { first, count })

@@ -39,6 +39,8 @@ pub fn between(start: End, stop: End) -> Cases {
     }
   }
 
+  claim result.is_regular(1)
+
   var window = Cases.empty()
   match (start, stop) {
     (:front(a), :front(b)) => if a < b {
