@@ -1,7 +1,7 @@
 // Works out which items a one-pass reader has to keep, while it doesn't know the length.
 
-import big { Integer }
-import ./cases { Cases, Run }
+import ./cases { Cases }
+import ./landmarks { landmarks }
 import ./positions { Length, Positions }
 import ./settling
 import ./spread { Spread, widened }
@@ -32,7 +32,9 @@ pub fn stages(by_length: Cases, resolve: fn(Length) -> Positions) -> List<Stage>
   var until = Int.max_value(), found = List<Stage>()
   longest = resolve(until)
   var future = Future { longest, next: longest }
-  for _, case in reverse ranges.list {
+  for index, case in reverse ranges.list {
+    invariant index == 0 or min(ranges.list[index - 1].from.value(), Int.max_value()) <= until
+
     from = case.from.to_int() else continue
     lengths = landmarks(case.run, from, until)
     found.push(future.go_back(lengths.map(length => Sample { length, picked: resolve(length) })))
@@ -78,31 +80,6 @@ fn Future.go_back(edit self, samples: [Sample]) -> Stage {
 
   most_held = @wanted.map(wanted => wanted.most_within(oldest, until, lag)) else 0
   Stage { until, wanted: @wanted, lag, is_steady: @is_steady, most_held }
-}
-
-// Returns a few lengths in `from..=until`, in order, that stand for all of them.
-//
-// Each of a run's divisors divides the next, so its quotients tick like the wheels of an odometer.
-// Either end of the selection, and its distance from the back, is a sum of some of those wheels.
-// Such a sum is least at `from` or on some wheel's first tick, and greatest at `until` or just
-// before some wheel's last tick. Of two ticks in a row only one can carry, so the first two of each
-// wheel also show every way in which one more item can change the selection.
-fn landmarks(run: Run, from: Length, until: Length) -> List<Length> {
-  var lengths: List<Length> = [from, until]
-  for wheel in run.first.terms.map(term => term.quotient) + [run.count] {
-    first_tick = wheel.level_since(Integer.from_int(from)).add(wheel.divisor)
-    last_tick = wheel.level_since(Integer.from_int(until))
-    for tick in [first_tick, first_tick.add(wheel.divisor), last_tick] {
-      if tick.to_int() is some(length) and from < length <= until {
-        lengths.push(length - 1)
-        lengths.push(length)
-      }
-    }
-  }
-
-  lengths.sort()
-  lengths.dedup()
-  lengths
 }
 
 fn starts_with(picked: Positions, start: Positions) -> Bool {

@@ -2,6 +2,7 @@
 
 import big { Integer }
 import ./numbers { Whole, divide_down, divisions_combine, one, rounded_down, zero }
+import ./wheels { since_tick }
 
 // Whether a number falls, stays level or rises as the length grows.
 pub type Trend = Int where -1 <= it <= 1
@@ -79,6 +80,8 @@ pub fn Quotient.level_since(self, length: Integer) -> Integer {
   claim every n: Whole {
     if result.value() <= n.value <= length.value() { @at(n.value) == @at(length.value()) }
   }
+
+  claim @trend == 0 or result.value() == length.value() - since_tick(self, length.value())
 
   if @trend == 0 { return zero }
   multiple = @evaluate(length).mul(@divisor)
