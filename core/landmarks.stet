@@ -6,12 +6,13 @@
 // before some wheel's last tick. Of two ticks in a row only one can carry, so the first two of each
 // wheel also show every way in which one more item can change the selection.
 
-part proofs/extremes
+part proofs/extremes, proofs/moves
 
 import big { Integer }
 import ./cases { Run }
 import ./formula { total }
-import ./odometer { can_add_wheel, is_odometer }
+import ./numbers { is_multiple, multiples_combine }
+import ./odometer { is_odometer }
 import ./positions { Length }
 import ./quotient { Quotient }
 import ./wheels { drives, level_between_ticks, sign_at, since_tick, turns_nest }

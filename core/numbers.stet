@@ -37,3 +37,32 @@ pub proof fn divisions_combine(number: Int, first: Int, offset: Int, second: Int
   claim rounded_down(rounded_down(number, first) + offset, second)
     == rounded_down(number + offset * first, first * second)
 }
+
+// Only 0 is a multiple of 0.
+pub spec fn is_multiple(number: Int, unit: Int) -> Bool {
+  opaque
+
+  claim number != 0 or result
+  claim unit != 0 or result == (number == 0)
+
+  if unit == 0 { number == 0 } else { number % unit == 0 }
+}
+
+pub proof fn multiples_combine(a: Int, times: Int, b: Int, unit: Int) {
+  require unit >= 0, is_multiple(a, unit), is_multiple(b, unit)
+  claim is_multiple(a + times * b, unit)
+
+  if unit > 0 {
+    unfold is_multiple(a, unit)
+    unfold is_multiple(b, unit)
+    prove a + times * b == (a / unit + times * (b / unit)) * unit
+    product_is_multiple(a / unit + times * (b / unit), unit)
+  }
+}
+
+pub proof fn product_is_multiple(times: Int, unit: Int) {
+  require unit >= 0
+  claim is_multiple(times * unit, unit)
+
+  unfold is_multiple(times * unit, unit)
+}
