@@ -20,6 +20,13 @@ pub Positions is Equal
 
 pub spec fn Positions.at(self, index: Int) -> Int { @first + index * @step }
 
+// The first of these positions are those of `start`.
+pub spec fn Positions.begins_with(self, start: Positions) -> Bool {
+  start.count <= @count
+    and (start.count == 0 or start.first == @first)
+    and (start.count <= 1 or start.step == @step)
+}
+
 pub const nowhere = Positions { first: 0, step: 1, count: 0 }
 
 pub fn evenly_spaced(first: Length, step: Step, count: Length) -> Positions {
