@@ -7,7 +7,7 @@ part of slices
 pub unique type Reader<T: Owned> {
   slice: Slice,
   // The current stage is the last one.
-  stages: List<holding.Stage>,
+  stages: List<Stage>,
   settles_at: Length?,
   pushed: Length = 0,
   released: Length = 0,
@@ -52,7 +52,7 @@ pub fn Reader.has_enough(self) -> Bool { @settles_at is some(length) and @pushed
 // How many items it's holding back.
 pub fn Reader.held_count(self) -> Size { @held.size }
 
-fn Reader.stage(self) -> read holding.Stage { @stages[@stages.size - 1] }
+fn Reader.stage(self) -> read Stage { @stages[@stages.size - 1] }
 
 fn Reader.begin_next_stage(edit self) {
   earlier_spacing = @stage().wanted?.spacing

@@ -3,16 +3,24 @@
 
 pub module
 
-part meaning, reader, proofs/chaining
+part holding, meaning, reader, proofs/chaining, proofs/plan, proofs/sampling
 
 import big { Integer }
-import ./core/cases { Cases, Run }
+import ./core/cases { Cases, Run, case_applies, is_regular_at }
 import ./core/compose
 import ./core/describe
-import ./core/holding
-import ./core/numbers { Whole, one }
+import ./core/landmarks {
+  are_landmarks, backward_growth_moves_start, landmark_above, landmark_below, landmarks, mark_above,
+  mark_below, start_stays_on_grid,
+}
+import ./core/numbers { Whole, is_multiple, multiples_combine, one }
 import ./core/positions
+import ./core/quotient { Quotient }
 import ./core/settling
+import ./core/spread {
+  Spread, covered_is_picked, covers, included_is_covered, includes, includes_itself,
+  inclusion_carries, lies_on, widened,
+}
 import ./core/stride
 import ./core/window
 
@@ -152,6 +160,8 @@ pub fn Slice.resolve(self, length: Length) -> Positions {
   claim result.count == @count_at(length)
   claim every index in 0..result.count { result.at(index) == @position_at(length, index) }
 
+  claim result.count <= 1 or result.step == @step.value()
+
   // No resolved position is out of bounds.
   claim every index in 0..result.count { 0 <= result.at(index) < length }
 
@@ -214,7 +224,7 @@ pub fn Slice.hold_back(self) -> HoldBack {
   if run.count.trend > 0 and not run.first.terms.is_empty() { return :unbounded }
 
   var most = 0
-  for stage in @stages() { most = max(most, stage.most_held) }
+  for stage in @stages() { most = max(most, stage.most_held()) }
   :at_most(most)
 }
 
@@ -224,10 +234,6 @@ pub fn Slice.case_count(self) -> Size { @by_length.list.size }
 // Shows a line for each case, such as "3 <= n: first n - 3, step 1, count 3".
 pub Slice is Shown {
   fn text(self) -> Text { describe.lines(@by_length, @step).join("\n") }
-}
-
-fn Slice.stages(self) -> List<holding.Stage> {
-  holding.stages(@by_length, length => @resolve(length))
 }
 
 fn narrow(number: Integer) -> Int { number.to_int() else panic("it's no larger than the length") }

@@ -127,7 +127,7 @@ pub fn Cases.end_of(self, index: Size) -> Integer? {
   @list.get(index + 1)?.from
 }
 
-proof fn case_applies(list: [Case], index: Int, length: Int) {
+pub proof fn case_applies(list: [Case], index: Int, length: Int) {
   require in_order(list), 0 <= index < list.size, list[index].from.value() <= length
   require index + 1 == list.size or length < list[index + 1].from.value()
   claim run_at(list, length) == list[index].run

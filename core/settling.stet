@@ -23,6 +23,9 @@ pub fn settled_from(ranges: Cases) -> Integer? {
     from.value() == 0 or not picks_alike(ranges, from.value() - 1, from.value())
   }
 
+  claim result is none
+    or (ranges.last().run.count.trend == 0 and ranges.last().run.first.terms.is_empty())
+
   last = ranges.last()
   if last.run.count.trend != 0 or not last.run.first.terms.is_empty() { return none }
   (first, count) = (last.run.first.evaluate(last.from), last.run.count.evaluate(last.from))

@@ -10,30 +10,44 @@ pub spec fn trails(run: Run, step: Int, shorter: Int, longer: Int) -> Bool {
   0 <= moved <= longer - shorter and 0 <= moved + grown <= longer - shorter
 }
 
+pub spec fn mark_below(run: Run, from: Int, length: Int) -> Int {
+  opaque
+
+  below(run, wheel_count(run), from, length)
+}
+
+pub spec fn mark_above(run: Run, until: Int, length: Int) -> Int {
+  opaque
+
+  above(run, wheel_count(run), until, length)
+}
+
 // Each length has a landmark at or below it that trails it.
 pub proof fn landmark_below(marks: [Int], run: Run, step: Int, from: Int, until: Int, length: Int) {
-  require are_landmarks(marks, run, from, until), run.is_geared(step), from <= length <= until
-  claim any mark in marks { from <= mark <= length and trails(run, step, mark, length) }
+  spec mark = mark_below(run, from, length)
 
-  size = wheel_count(run)
+  require are_landmarks(marks, run, from, until), run.is_geared(step), from <= length <= until
+
+  claim marks.has(mark) and from <= mark <= length and trails(run, step, mark, length)
+
+  unfold mark_below(run, from, length)
   wheels_mesh(run, step)
-  below_rises(marks, run, size, from, until, length)
-  ends_follow_wheels(run, step, below(run, size, from, length), length)
+  below_rises(marks, run, wheel_count(run), from, until, length)
+  ends_follow_wheels(run, step, mark, length)
 }
 
 // Each length trails a landmark at or above it.
 pub proof fn landmark_above(marks: [Int], run: Run, step: Int, from: Int, until: Int, length: Int) {
-  require are_landmarks(marks, run, from, until), run.is_geared(step), from <= length <= until
-  claim any mark in marks {
-    length <= mark <= until
-      and trails(run, step, length, mark)
-      and (run.count.at(mark) == run.count.at(length) or run.count.at(mark) != run.count.at(until))
-  }
+  spec mark = mark_above(run, until, length)
 
-  size = wheel_count(run)
-  mark = above(run, size, until, length)
+  require are_landmarks(marks, run, from, until), run.is_geared(step), from <= length <= until
+
+  claim marks.has(mark) and length <= mark <= until and trails(run, step, length, mark)
+  claim run.count.at(mark) == run.count.at(length) or run.count.at(mark) != run.count.at(until)
+
+  unfold mark_above(run, until, length)
   wheels_mesh(run, step)
-  above_rises(marks, run, size, from, until, length)
+  above_rises(marks, run, wheel_count(run), from, until, length)
   ends_follow_wheels(run, step, length, mark)
   if run.count.trend != 0 {
     level_between_ticks(run.count, until, mark)
