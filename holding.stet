@@ -16,11 +16,7 @@ data Stage {
   is_steady: Bool,
 }
 
-fn Stage.wants(self, position: Length) -> Bool {
-  claim result == covers(@wanted, position)
-
-  @wanted is some(wanted) and wanted.has(position)
-}
+fn Stage.wants(self, position: Length) -> Bool { spread.has(@wanted, position) }
 
 fn Stage.most_held(self) -> Length {
   wanted = @wanted else return 0

@@ -31,6 +31,13 @@ pub spec fn is_short_of(position: Int, stop: Int, step: Int) -> Bool {
   if step > 0 { position < stop } else { position > stop }
 }
 
+// `picked` is what this picks from `items`.
+pub spec fn Slice.selects<T: Exact>(self, picked: [T], items: [T]) -> Bool {
+  picked.size == @count_at(items.size) and every index in 0..picked.size {
+    identical(picked.get(index), items.get(@position_at(items.size, index)))
+  }
+}
+
 // At every length, this picks what `later` picks from the items that `earlier` picked.
 pub spec fn Slice.is_chain(self, earlier: Slice, later: Slice) -> Bool {
   every n: Whole {

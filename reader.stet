@@ -5,79 +5,134 @@ part of slices
 // Give it each item with `push`, take what's ready with `next`, and get the rest from `finish`.
 // Apart from the items that are ready, it never has more than the slice's `hold_back()`.
 pub unique type Reader<T: Owned> {
-  slice: Slice,
+  pub readonly slice: Slice,
   // The current stage is the last one.
   stages: List<Stage>,
   settles_at: Length?,
-  pushed: Length = 0,
-  released: Length = 0,
-  // The items that may yet be picked, in the order that they came.
-  held: Deque<Held<T>> = Deque(),
-  ready: Deque<T> = Deque(),
+  queues: Queues<T>,
 }
+  claim @stages.size > 0 and is_plan(@slice, @stages)
+  claim is_in_stage(@slice, current(@stages), @queues) and is_up_to_date(current(@stages), @queues)
+  claim if @settles_at is some(length) { @slice.is_settled_from(length) }
+  claim if @slice.hold_back() returns :at_most(room) {
+    every stage in @stages { stage.most_held() <= room }
+  }
 
-type Held<T: Owned> { position: Length, item: T }
+// The items that it has been given.
+pub spec fn Reader.input(self) -> [T] { items_of(@queues.input) }
+
+// The items that `next` has returned.
+pub spec fn Reader.handed_on(self) -> [T] { items_of(@queues.output[..@queues.taken()]) }
 
 pub fn Reader.new(slice: Slice) -> Reader<T> {
-  Reader { slice, stages: slice.stages(), settles_at: slice.settles_at() }
+  claim result.slice == slice and result.input().size == 0 and result.handed_on().size == 0
+
+  stages = slice.stages()
+  queues = Queues<T>.new()
+  proof nothing_is_lost_yet(slice, current(stages), queues)
+  Reader { slice, stages, settles_at: slice.settles_at(), queues }
 }
 
 // Takes the input's next item.
 pub fn Reader.push(edit self, take item: T) {
-  position = @pushed
-  @pushed += 1
-  if @stage().wants(position) { @held.push_back(Held { position, item }) }
-  if @pushed > @stage().until { @begin_next_stage() }
+  claim @slice == old @slice and identical(@input(), (old self).input() + [old item])
+  claim identical(@handed_on(), (old self).handed_on())
 
-  // An item that has waited this long is decided. In a steady stage, all the wanted ones are
-  // picked.
-  while @held.first() is some(oldest) and @pushed - oldest.position > @stage().lag {
-    decided = @held.remove(0)
-    if @stage().is_steady { @release(decided.item) }
+  spec before = @queues
+  @queues.push(item, current(@stages).wants(@queues.pushed))
+  proof push_loses_nothing(@slice, current(@stages), before, @queues)
+  if @queues.pushed > current(@stages).until {
+    ended = @stages.pop() else panic("a reader always has a stage")
+    begin_stage(edit @queues, @slice, ended, current(@stages))
   }
+
+  decide_old_items(edit @queues, @slice, current(@stages))
 }
 
 // Returns the selection's next item, or none if that has to wait for more input or for its end.
-pub fn Reader.next(edit self) -> T? { @ready.pop_front() }
+pub fn Reader.next(edit self) -> T? {
+  claim @slice == old @slice and identical(@input(), (old self).input())
+  claim identical(
+    @handed_on(),
+    if result is some(item) { (old self).handed_on() + [item] } else { (old self).handed_on() },
+  )
+
+  @queues.take_ready()
+}
 
 // Ends the input, and returns the part of the selection that `next` hasn't.
 pub fn Reader.finish(take self) -> List<T> {
-  @release_all_picked()
-  @ready.into_list()
+  // One pass gives the whole selection.
+  claim (old @slice).selects((old self).handed_on() + result, (old self).input())
+
+  Reader { slice, stages, queues: unfinished, .. } = take self
+  var queues = unfinished
+  spec before = queues
+  proof selection_is_at_hand(slice, current(stages), queues)
+  release_picked(edit queues, slice)
+  proof selection_is_complete(slice, current(stages), before, queues)
+  queues.into_ready()
 }
 
 // Whether more input would make no difference, so that the caller can stop reading.
-pub fn Reader.has_enough(self) -> Bool { @settles_at is some(length) and @pushed >= length }
+pub fn Reader.has_enough(self) -> Bool {
+  // A caller who stops here loses nothing, however long the input would have been.
+  claim if result { @slice.is_settled_from(@input().size) }
 
-// How many items it's holding back.
-pub fn Reader.held_count(self) -> Size { @held.size }
-
-fn Reader.stage(self) -> read Stage { @stages[@stages.size - 1] }
-
-fn Reader.begin_next_stage(edit self) {
-  earlier_spacing = @stage().wanted?.spacing
-  @stages.pop()
-  stage = @stage()
-
-  // Each stage wants a part of what the one before did. Unless the spacing widens, only the ends
-  // differ, so many stages don't mean many passes over all that's held.
-  if stage.wanted?.spacing != earlier_spacing { @held.retain(held => stage.wants(held.position)) }
-  while @held.first() is some(oldest) and not stage.wants(oldest.position) { _ = @held.pop_front() }
-  while @held.last() is some(newest) and not stage.wants(newest.position) { _ = @held.pop_back() }
-  if stage.is_steady { @release_all_picked() }
+  @settles_at is some(length) and @queues.pushed >= length
 }
 
-// Releases what would be picked if the input ended here, and drops the items in between.
-fn Reader.release_all_picked(edit self) {
-  picked = @slice.resolve(@pushed)
-  while picked.get(@released) is some(position) {
-    nearest = if @slice.step.negative { @held.pop_back() } else { @held.pop_front() }
-    held = (take nearest) else panic("an item that may be picked is never dropped")
-    if held.position == position { @release(held.item) }
+// How many items it's holding back.
+pub fn Reader.held_count(self) -> Size {
+  claim result == @queues.held.size
+  claim if @slice.hold_back() returns :at_most(room) { result <= room }
+
+  proof held_items_fit(@slice, current(@stages), @queues)
+  @queues.held.size
+}
+
+fn current(stages: [Stage]) -> read Stage { stages[stages.size - 1] }
+
+fn begin_stage<T: Owned>(edit queues: Queues<T>, slice: Slice, ended: Stage, stage: Stage) {
+  proved require is_sound(slice, ended), is_sound(slice, stage), comes_before(ended, stage)
+  proved require queues.pushed == stage.from,
+    loses_nothing(slice, queues),
+    keeps_to(slice, ended, queues)
+  claim is_in_stage(slice, stage, queues) and queues.continues(old queues)
+
+  spec untrimmed = queues
+  queues.keep_only(stage.wanted, ended.wanted)
+  proof trimming_loses_nothing(slice, ended, stage, untrimmed, queues)
+  if stage.is_steady {
+    spec trimmed = queues
+    release_picked(edit queues, slice)
+    proof release_loses_nothing(slice, stage, trimmed, queues)
   }
 }
 
-fn Reader.release(edit self, take item: T) {
-  @ready.push_back(item)
-  @released += 1
+// An item that has waited this long is decided. In a steady stage, all the wanted ones are picked.
+fn decide_old_items<T: Owned>(edit queues: Queues<T>, slice: Slice, stage: Stage) {
+  proved require is_sound(slice, stage), is_in_stage(slice, stage, queues)
+  claim is_in_stage(slice, stage, queues) and is_up_to_date(stage, queues)
+  claim queues.continues(old queues)
+
+  while queues.oldest() is some(oldest) and queues.pushed - oldest > stage.lag {
+    decreases queues.held.size
+    invariant is_in_stage(slice, stage, queues) and queues.continues(old queues)
+
+    spec before = queues
+    queues.decide_oldest(is_picked: stage.is_steady)
+    proof deciding_loses_nothing(slice, stage, before, queues, oldest)
+  }
+}
+
+// Releases what would be picked if the input ended here, and drops the items in between.
+fn release_picked<T: Owned>(edit queues: Queues<T>, slice: Slice) {
+  proved require has_rest_of(slice, queues, queues.pushed),
+    queues.released <= slice.count_at(queues.pushed)
+  claim has_released_picked(slice, old queues, queues)
+
+  picked = slice.resolve(queues.pushed)
+  prove every index in queues.released..picked.count { queues.holds(picked.at(index)) }
+  queues.release_all(picked, is_backward: slice.step.negative)
 }

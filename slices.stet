@@ -3,7 +3,7 @@
 
 pub module
 
-part holding, meaning, reader, proofs/chaining, proofs/plan, proofs/sampling
+part holding, meaning, reader, proofs/chaining, proofs/plan, proofs/reading, proofs/sampling
 
 import big { Integer }
 import ./core/cases { Cases, Run, case_applies, is_regular_at }
@@ -15,11 +15,12 @@ import ./core/landmarks {
 }
 import ./core/numbers { Whole, is_multiple, multiples_combine, one }
 import ./core/positions
+import ./core/queues { Queues, items_of }
 import ./core/quotient { Quotient }
 import ./core/settling
 import ./core/spread {
   Spread, covered_is_picked, covers, included_is_covered, includes, includes_itself,
-  inclusion_carries, lies_on, widened,
+  inclusion_carries, is_among, lies_on, widened,
 }
 import ./core/stride
 import ./core/window
@@ -219,6 +220,10 @@ pub fn Slice.settles_at(self) -> Length? {
 // in order, and learns the length only at the end. That's always enough, and usually the least
 // possible. README.md says when it's more.
 pub fn Slice.hold_back(self) -> HoldBack {
+  claim if result is :at_most(room) {
+    every stage in @stages() { stage.most_held() <= room }
+  }
+
   // A selection that grows for good piles up, unless it's known from the start how it begins.
   run = @by_length.last().run
   if run.count.trend > 0 and not run.first.terms.is_empty() { return :unbounded }

@@ -1,28 +1,33 @@
 // The items that a one-pass reader has: those that it's holding back, and those that are ready.
 
 import ./positions { Length, Positions }
-import ./spread { Spread, covers, includes, only_ends_differ }
+import ./spread { Spread, covers, has, includes, only_ends_differ }
 
 pub type Queues<T: Owned> {
   pub readonly pushed: Length = 0,
   pub readonly released: Length = 0,
   // The items that may yet be picked, in the order that they came.
-  pub readonly held: Deque<Held<T>> = Deque(),
+  pub readonly held: Deque<Entry<T>> = Deque(),
   pub readonly ready: Deque<T> = Deque(),
-  // Every item that was pushed, and every one that was released.
-  pub readonly input: ProofOnly<List<T>> = proof_only([]),
-  pub readonly output: ProofOnly<List<T>> = proof_only([]),
+  // Every item that was pushed, and every one that was released. In a plain list of T, a proof
+  // couldn't tell that a Text is short enough for code to hold.
+  pub readonly input: ProofOnly<List<Entry<T>>> = proof_only([]),
+  pub readonly output: ProofOnly<List<Entry<T>>> = proof_only([]),
 }
   claim @input.size == @pushed and @output.size == @released
-  claim @ready.size <= @released and identical(@ready.items(), @output[@released - @ready.size..])
+  claim @ready.size <= @released and every index, item in @ready.items() {
+    identical(item, @output[@released - @ready.size + index].item)
+  }
   claim every held in @held.items() {
-    held.position < @pushed and identical(held.item, @input[held.position])
+    held.position < @pushed and identical(held, @input[held.position])
   }
   claim every j in 0..@held.size {
     every i in 0..j { @held.items()[i].position < @held.items()[j].position }
   }
 
-pub data Held<T: Owned> { position: Length, item: T }
+pub data Entry<T: Owned> { position: Length, item: T }
+
+pub spec fn items_of<T: Owned>(entries: [Entry<T>]) -> [T] { entries.map(entry => entry.item) }
 
 pub spec fn Queues.holds(self, position: Int) -> Bool {
   any held in @held.items() { held.position == position }
@@ -36,6 +41,14 @@ pub spec fn Queues.has_history_of(self, other: Queues<T>) -> Bool {
   identical(@input, other.input) and identical(@output, other.output) and @taken() == other.taken()
 }
 
+// It has had no more input than `earlier`, and nothing more has been taken, but more may be ready.
+pub spec fn Queues.continues(self, earlier: Queues<T>) -> Bool {
+  identical(@input, earlier.input)
+    and @taken() == earlier.taken()
+    and earlier.released <= @released
+    and identical(@output[..earlier.released], earlier.output)
+}
+
 pub fn Queues.new() -> Queues<T> {
   claim result.pushed == 0 and result.released == 0 and result.held.size == 0
 
@@ -44,20 +57,21 @@ pub fn Queues.new() -> Queues<T> {
 
 // Takes the input's next item, and holds it if it's wanted.
 pub fn Queues.push(edit self, take item: T, is_wanted: Bool) {
-  claim identical(@input, old @input + [old item])
+  claim identical(@input, old @input + [Entry { position: old @pushed, item: old item }])
   claim identical(@output, old @output) and @taken() == (old self).taken()
   claim every position: Int {
     @holds(position) == ((old self).holds(position) or (is_wanted and position == old @pushed))
   }
 
-  position = @pushed
+  entry = Entry { position: @pushed, item }
   @pushed += 1
-  @input = proof_only(@input + [item])
-  if is_wanted { @held.push_back(Held { position, item }) }
+  @input = proof_only(@input + [entry])
+  if is_wanted { @held.push_back(entry) }
 }
 
 pub fn Queues.take_ready(edit self) -> T? {
-  claim identical(result, @output.get((old self).taken()))
+  claim (result is not none) == (old @ready.size > 0)
+  claim if result is some(item) { identical(item, @output[(old self).taken()].item) }
   claim @taken() == min((old self).taken() + 1, @released)
   claim identical(self, Queues { ..old self, ready: @ready })
 
@@ -65,7 +79,7 @@ pub fn Queues.take_ready(edit self) -> T? {
 }
 
 pub fn Queues.into_ready(take self) -> List<T> {
-  claim identical(result, (old @output)[(old self).taken()..])
+  claim identical(result, items_of((old @output)[(old self).taken()..]))
 
   @ready.into_list()
 }
@@ -93,7 +107,7 @@ pub fn Queues.decide_oldest(edit self, is_picked: Bool) {
   claim @held.size < old @held.size
 
   decided = @held.remove(0)
-  if is_picked { @release(decided.item) }
+  if is_picked { @release(decided) }
 }
 
 // Drops the items that `wanted` doesn't have. `earlier` has all that are held.
@@ -155,12 +169,6 @@ spec fn is_trimmed<T: Owned>(queues: Queues<T>, before: Queues<T>, wanted: Sprea
   }
 }
 
-fn has(wanted: Spread?, position: Length) -> Bool {
-  claim result == covers(wanted, position)
-
-  wanted is some(known) and known.has(position)
-}
-
 // Releases the rest of `picked`, and drops the items in between.
 pub fn Queues.release_all(edit self, picked: Positions, is_backward: Bool) {
   proved require picked.count <= 1 or is_backward == (picked.step < 0)
@@ -195,7 +203,7 @@ pub fn Queues.release_all(edit self, picked: Positions, is_backward: Bool) {
       or comes_after(picked.at(@released + 1), position, is_backward)
     nearest = if is_backward { @held.pop_back() } else { @held.pop_front() }
     held = (take nearest) else panic("an item that may be picked is never dropped")
-    if held.position == position { @release(held.item) }
+    if held.position == position { @release(held) }
   }
 }
 
@@ -205,13 +213,9 @@ pub spec fn has_released<T: Owned>(
   before: Queues<T>,
   picked: Positions,
 ) -> Bool {
-  identical(queues.input, before.input)
-    and queues.taken() == before.taken()
-    and before.released <= queues.released
-    and identical(queues.output[..before.released], before.output)
-    and every index in before.released..queues.released {
-      identical(queues.output.get(index), queues.input.get(picked.at(index)))
-    }
+  queues.continues(before) and every index in before.released..queues.released {
+    identical(queues.output.get(index), queues.input.get(picked.at(index)))
+  }
 }
 
 // The position comes after the items `from..end` of `picked`.
@@ -243,11 +247,11 @@ pub spec fn comes_after(position: Int, other: Int, is_backward: Bool) -> Bool {
   if is_backward { position < other } else { position > other }
 }
 
-fn Queues.release(edit self, take item: T) {
-  claim identical(@output, old @output + [old item]) and @taken() == (old self).taken()
+fn Queues.release(edit self, take entry: Entry<T>) {
+  claim identical(@output, old @output + [old entry]) and @taken() == (old self).taken()
   claim identical(@held, old @held) and identical(@input, old @input)
 
-  @output = proof_only(@output + [item])
-  @ready.push_back(item)
+  @output = proof_only(@output + [entry])
+  @ready.push_back(take entry.item)
   @released += 1
 }

@@ -88,10 +88,12 @@ fn common_unit(a: Length, b: Length, c: Length) -> Length {
   unit
 }
 
-pub fn Spread.has(self, position: Length) -> Bool {
-  claim result == covers(self, position)
+pub fn has(spread: Spread?, position: Length) -> Bool {
+  claim result == covers(spread, position)
 
-  @lowest <= position <= @highest and (@spacing == 0 or (position - @lowest) % @spacing == 0)
+  spread is some(known)
+    and known.lowest <= position <= known.highest
+    and (known.spacing == 0 or (position - known.lowest) % known.spacing == 0)
 }
 
 // The most positions in `from..end` that `width` neighboring items can have.
