@@ -5,7 +5,7 @@ part of slices
 // Give it each item with `push`, take what's ready with `next`, and get the rest from `finish`.
 // Apart from the items that are ready, it never has more than the slice's `hold_back()`.
 pub unique type Reader<T: Owned> {
-  pub readonly slice: Slice,
+  slice: Slice,
   // The current stage is the last one.
   stages: List<Stage>,
   settles_at: Length?,
@@ -18,13 +18,19 @@ pub unique type Reader<T: Owned> {
     every stage in @stages { stage.most_held() <= room }
   }
 
+pub spec fn Reader.applied_slice(self) -> Slice { @slice }
+
 // The items that it has been given.
 pub spec fn Reader.input(self) -> [T] { items_of(@queues.input) }
 
 // The items that `next` has returned.
 pub spec fn Reader.handed_on(self) -> [T] { items_of(@queues.output[..@queues.taken()]) }
 
+// How many items it has, whether they're held back or ready.
+pub spec fn Reader.kept_count(self) -> Int { @queues.held.size + @queues.ready.size }
+
 pub fn Reader.new(slice: Slice) -> Reader<T> {
+  claim never panics except ["deep recursion"]
   claim result.slice == slice and result.input().size == 0 and result.handed_on().size == 0
 
   stages = slice.stages()
@@ -35,6 +41,8 @@ pub fn Reader.new(slice: Slice) -> Reader<T> {
 
 // Takes the input's next item.
 pub fn Reader.push(edit self, take item: T) {
+  // Only counting more items than an Int can hold makes it panic.
+  claim never panics except [Queues.push, "deep recursion"]
   claim @slice == old @slice and identical(@input(), (old self).input() + [old item])
   claim identical(@handed_on(), (old self).handed_on())
 
@@ -57,11 +65,19 @@ pub fn Reader.next(edit self) -> T? {
     if result is some(item) { (old self).handed_on() + [item] } else { (old self).handed_on() },
   )
 
+  claim @handed_on().size <= @input().size
+
+  // Once all that's ready has been taken, it has only what it's holding back.
+  claim if result is none { @kept_count() == @held_count() }
+
+  proof in_bounds(@slice, @queues.pushed)
   @queues.take_ready()
 }
 
 // Ends the input, and returns the part of the selection that `next` hasn't.
 pub fn Reader.finish(take self) -> List<T> {
+  claim never panics except ["deep recursion"]
+
   // One pass gives the whole selection.
   claim (old @slice).selects((old self).handed_on() + result, (old self).input())
 
@@ -84,7 +100,7 @@ pub fn Reader.has_enough(self) -> Bool {
 
 // How many items it's holding back.
 pub fn Reader.held_count(self) -> Size {
-  claim result == @queues.held.size
+  claim result + @queues.ready.size == @kept_count()
   claim if @slice.hold_back() returns :at_most(room) { result <= room }
 
   proof held_items_fit(@slice, current(@stages), @queues)

@@ -220,6 +220,8 @@ pub fn Slice.settles_at(self) -> Length? {
 // in order, and learns the length only at the end. That's always enough, and usually the least
 // possible. README.md says when it's more.
 pub fn Slice.hold_back(self) -> HoldBack {
+  claim never panics except ["deep recursion"]
+  claim terminates
   claim if result is :at_most(room) {
     every stage in @stages() { stage.most_held() <= room }
   }

@@ -15,6 +15,7 @@ pub type Queues<T: Owned> {
   pub readonly output: ProofOnly<List<Entry<T>>> = proof_only([]),
 }
   claim @input.size == @pushed and @output.size == @released
+  claim @released + @held.size <= @pushed
   claim @ready.size <= @released and every index, item in @ready.items() {
     identical(item, @output[@released - @ready.size + index].item)
   }
@@ -248,6 +249,7 @@ pub spec fn comes_after(position: Int, other: Int, is_backward: Bool) -> Bool {
 }
 
 fn Queues.release(edit self, take entry: Entry<T>) {
+  proved require @released + @held.size < @pushed
   claim identical(@output, old @output + [old entry]) and @taken() == (old self).taken()
   claim identical(@held, old @held) and identical(@input, old @input)
 

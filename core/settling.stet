@@ -33,6 +33,7 @@ pub fn settled_from(ranges: Cases) -> Integer? {
   // It may settle before the last case begins: `[:10][::2]` has all of its items at length 9.
   var from = last.from
   while not from.is_zero() {
+    decreases from.value()
     invariant every n: Whole {
       n.value < from.value() or picks_alike(ranges, n.value, last.from.value())
     }
