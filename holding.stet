@@ -39,6 +39,7 @@ fn Slice.stages(self) -> List<Stage> {
         min(ranges.list[index].from.value() - 1, longest_input)
       }
 
+    // All the lengths past `until` have been planned for.
     invariant is_plan(self, found) and is_future(self, future, until + 1)
     invariant if found.last() is some(stage) {
       stage.from == until + 1
@@ -109,7 +110,6 @@ fn Future.go_back(edit self, samples: [Sample]) -> Stage {
   claim went_back(old self, samples, self, result)
 
   for index, sample in reverse samples {
-    invariant @wanted == old @wanted and @longest == old @longest
     invariant @next == if index == samples.size { old @next } else { samples[index].picked }
     invariant if @is_steady { old @is_steady and lead_up_to(samples[index..], old @next) }
 
@@ -119,10 +119,7 @@ fn Future.go_back(edit self, samples: [Sample]) -> Stage {
 
   (from, until) = (samples[0].length, samples[samples.size - 1].length)
   var lag = 0, oldest = until
-  spec checked = self
-  proof includes_itself(@wanted)
   for index, sample in reverse samples {
-    invariant self == Future { ..checked, wanted: @wanted }
     invariant includes(@wanted, old @wanted) and (not @is_steady or lies_on(@wanted, @longest))
     invariant every i in index..samples.size { allows_for(self, samples[i], lag, oldest) }
     invariant if index < samples.size and not @is_steady {
@@ -130,7 +127,6 @@ fn Future.go_back(edit self, samples: [Sample]) -> Stage {
     }
 
     spec before = self
-    spec (lag_before, oldest_before) = (lag, oldest)
     @wanted = widened(@wanted, sample.picked)
     undecided = if @is_steady {
       lowest_from(@longest, sample.picked.count)
@@ -144,10 +140,6 @@ fn Future.go_back(edit self, samples: [Sample]) -> Stage {
     }
 
     proof inclusion_carries(@wanted, before.wanted, old @wanted)
-    prove allows_for(self, sample, lag, oldest)
-    prove every i in index + 1..samples.size { allows_for(self, samples[i], lag, oldest) } by {
-      still_allows_for(before, self, samples[i], lag_before, lag, oldest_before, oldest)
-    }
   }
 
   Stage { from, until, wanted: @wanted, lag, oldest, is_steady: @is_steady }

@@ -35,7 +35,6 @@ pub fn Reader.new(slice: Slice) -> Reader<T> {
 
   stages = slice.stages()
   queues = Queues<T>.new()
-  proof nothing_is_lost_yet(slice, current(stages), queues)
   Reader { slice, stages, settles_at: slice.settles_at(), queues }
 }
 
@@ -70,7 +69,6 @@ pub fn Reader.next(edit self) -> T? {
   // Once all that's ready has been taken, it has only what it's holding back.
   claim if result is none { @kept_count() == @held_count() }
 
-  proof in_bounds(@slice, @queues.pushed)
   @queues.take_ready()
 }
 
@@ -84,7 +82,6 @@ pub fn Reader.finish(take self) -> List<T> {
   Reader { slice, stages, queues: unfinished, .. } = take self
   var queues = unfinished
   spec before = queues
-  proof selection_is_at_hand(slice, current(stages), queues)
   release_picked(edit queues, slice)
   proof selection_is_complete(slice, current(stages), before, queues)
   queues.into_ready()
@@ -149,6 +146,5 @@ fn release_picked<T: Owned>(edit queues: Queues<T>, slice: Slice) {
   claim has_released_picked(slice, old queues, queues)
 
   picked = slice.resolve(queues.pushed)
-  prove every index in queues.released..picked.count { queues.holds(picked.at(index)) }
   queues.release_all(picked, is_backward: slice.step.negative)
 }

@@ -13,14 +13,13 @@ import ./core/landmarks {
   are_landmarks, backward_growth_moves_start, landmark_above, landmark_below, landmarks, mark_above,
   mark_below, start_stays_on_grid,
 }
-import ./core/numbers { Whole, is_multiple, multiples_combine, one }
+import ./core/numbers { Whole, is_multiple, one }
 import ./core/positions
 import ./core/queues { Queues, items_of }
 import ./core/quotient { Quotient }
 import ./core/settling
 import ./core/spread {
-  Spread, covered_is_picked, covers, included_is_covered, includes, includes_itself,
-  inclusion_carries, is_among, lies_on, widened,
+  Spread, covered_is_picked, covers, includes, inclusion_carries, lies_on, widened,
 }
 import ./core/stride
 import ./core/window

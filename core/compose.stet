@@ -108,9 +108,6 @@ fn nest(outer: Run, step: Integer, inner: Run) -> Run {
       run.is_geared(step.value() * inner_step.value)
     }
   } by {
-    unfold outer.is_geared(step.value())
-    unfold inner.is_geared(inner_step.value)
-    unfold run.is_geared(step.value() * inner_step.value)
     if run.count.trend != 0 {
       next_wheel_fits(
         run.first.terms,

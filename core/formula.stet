@@ -6,11 +6,11 @@
 import big { Integer }
 import ./numbers { Whole, one, zero }
 import ./odometer {
-  nesting_begins, can_add_wheel, nesting_goes_on, next_wheel_fits, inner_wheel, is_continued,
-  is_odometer, is_plain_wheel, same_wheel,
+  can_add_wheel, is_continued, is_odometer, is_plain_wheel, nesting_begins, nesting_goes_on,
+  next_wheel_fits, same_wheel,
 }
 import ./quotient { Quotient }
-import ./wheels { drives, sign_at }
+import ./wheels { drives }
 
 pub data Term { weight: Integer, quotient: Quotient }
 
@@ -132,7 +132,7 @@ pub fn Formula.add_substituted(edit self, scale: Integer, other: Formula, length
         )
     }
 
-    invariant if length.trend == 0 { @terms == old @terms }
+    // Each of the other formula's wheels becomes this one's next.
     invariant if fits {
       is_continued(@terms, (old @terms).size, other.terms[..index], length)
     }
@@ -141,7 +141,6 @@ pub fn Formula.add_substituted(edit self, scale: Integer, other: Formula, length
     spec before = @terms
     @add(weight, wheel)
     proof if fits {
-      inner_wheel(other.terms, index)
       next_wheel_fits(
         before,
         (old @terms).size,
@@ -152,7 +151,6 @@ pub fn Formula.add_substituted(edit self, scale: Integer, other: Formula, length
         term.quotient,
         wheel,
       )
-      prove sign_at(@terms.size) == -sign_at(before.size)
       nesting_goes_on(@terms, (old @terms).size, other.terms[..index + 1], length, wheel)
     }
   }

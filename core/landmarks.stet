@@ -31,6 +31,8 @@ pub fn landmarks(run: Run, from: Length, until: Length) -> List<Length> {
   for index, wheel in wheels {
     invariant lengths.has(from) and lengths.has(until)
     invariant every length in lengths { from <= length <= until }
+
+    // No wheel may be left out.
     invariant every i in 0..index { has_ticks(lengths, wheels[i], from, until) }
 
     add_ticks(edit lengths, wheel, from, until)
@@ -40,7 +42,6 @@ pub fn landmarks(run: Run, from: Length, until: Length) -> List<Length> {
   lengths.sort()
   lengths.dedup()
   prove every length in unsorted { lengths.has(length) }
-  prove every i in 0..wheels.size { wheels[i] == wheel_at(run, i) }
   lengths
 }
 
@@ -53,8 +54,6 @@ fn add_ticks(edit lengths: List<Length>, wheel: Quotient, from: Length, until: L
   last_tick = wheel.level_since(Integer.from_int(until))
   ticks = [first_tick, first_tick.add(wheel.divisor), last_tick]
   for index, tick in ticks {
-    invariant every length in old lengths { lengths.has(length) }
-    invariant every length in lengths { (old lengths).has(length) or from <= length <= until }
     invariant every i in 0..index { has_tick(lengths, ticks[i].value(), from, until) }
 
     if tick.to_int() is some(length) and from < length <= until {

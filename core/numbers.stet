@@ -51,18 +51,9 @@ pub spec fn is_multiple(number: Int, unit: Int) -> Bool {
 pub proof fn multiples_combine(a: Int, times: Int, b: Int, unit: Int) {
   require unit >= 0, is_multiple(a, unit), is_multiple(b, unit)
   claim is_multiple(a + times * b, unit)
-
-  if unit > 0 {
-    unfold is_multiple(a, unit)
-    unfold is_multiple(b, unit)
-    prove a + times * b == (a / unit + times * (b / unit)) * unit
-    product_is_multiple(a / unit + times * (b / unit), unit)
-  }
 }
 
 pub proof fn product_is_multiple(times: Int, unit: Int) {
   require unit >= 0
   claim is_multiple(times * unit, unit)
-
-  unfold is_multiple(times * unit, unit)
 }

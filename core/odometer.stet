@@ -5,7 +5,7 @@ part proofs/odometer
 import ./formula { Term }
 import ./numbers { Whole }
 import ./quotient { Quotient }
-import ./wheels { drives, sign_at, since_tick, turns_nest }
+import ./wheels { drives, sign_at, turns_nest }
 
 // Each term's wheel drives the later, slower ones. Its weight is its divisor, added or subtracted.
 pub spec fn is_odometer(terms: [Term]) -> Bool {

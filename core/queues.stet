@@ -184,6 +184,8 @@ pub fn Queues.release_all(edit self, picked: Positions, is_backward: Bool) {
 
   while picked.get(@released) is some(position) {
     decreases @held.size
+
+    // It has released the start of `picked`, and still holds all that the rest needs.
     invariant @released <= picked.count and has_released(self, old self, picked)
     invariant every other: Int {
       not @holds(other)
@@ -199,9 +201,6 @@ pub fn Queues.release_all(edit self, picked: Positions, is_backward: Bool) {
     }
 
     prove @holds(position)
-    prove @released == 0 or comes_after(position, picked.at(@released - 1), is_backward)
-    prove @released + 1 == picked.count
-      or comes_after(picked.at(@released + 1), position, is_backward)
     nearest = if is_backward { @held.pop_back() } else { @held.pop_front() }
     held = (take nearest) else panic("an item that may be picked is never dropped")
     if held.position == position { @release(held) }

@@ -1,7 +1,7 @@
 // Finds the length from which a selection no longer changes.
 
 import big { Integer }
-import ./cases { Case, Cases, Run }
+import ./cases { Case, Cases }
 import ./formula { total }
 import ./numbers { Whole, larger }
 

@@ -49,14 +49,9 @@ pub fn widened(spread: Spread?, picked: Positions) -> Spread? {
     if lies_on(spread, longer) and longer.begins_with(picked) { lies_on(result, longer) }
   }
 
-  last = picked.get(picked.count - 1) else {
-    proof includes_itself(spread)
-    return spread
-  }
-
+  last = picked.get(picked.count - 1) else return spread
   known = spread else Spread { lowest: last, highest: last, spacing: 0 }
   gap = if picked.count > 1 { picked.step.abs() } else { 0 }
-  prove 0 <= picked.at(0) < Int.max_value()
   wider = Spread {
     lowest: min(known.lowest, min(picked.first, last)),
     highest: max(known.highest, max(picked.first, last)),
@@ -76,16 +71,7 @@ pub fn widened(spread: Spread?, picked: Positions) -> Spread? {
 fn common_unit(a: Length, b: Length, c: Length) -> Length {
   claim is_greatest_unit(result, a, b, c)
 
-  partial = a.gcd(b)
-  unit = partial.gcd(c)
-  proof {
-    prove is_multiple(a, partial) and is_multiple(b, partial)
-    prove is_multiple(partial, unit) and is_multiple(c, unit)
-    multiple_of_multiple(a, partial, unit)
-    multiple_of_multiple(b, partial, unit)
-  }
-
-  unit
+  a.gcd(b).gcd(c)
 }
 
 pub fn has(spread: Spread?, position: Length) -> Bool {

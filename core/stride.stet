@@ -29,15 +29,11 @@ pub fn by_step(step: Step) -> Cases {
 
   var first = Formula.fixed(zero)
   last_item = Quotient.linear(1, one.neg())
-  prove can_add_wheel(first.terms, 1, last_item)
   if step < 0 { first.add(one, last_item) }
   gap = Integer.from_int(step).abs()
   count = Quotient.linear(1, zero).add_and_divide(gap.sub_int(1), gap)
   prove drives(last_item, count)
-  prove step > 0 or can_add_wheel(first.terms, -1, last_item)
   prove can_add_wheel(first.terms, step, count)
-  prove Run { first, count }.is_geared(step)
-  prove every n: Whole { n.value < 1 or count.at(n.value) > 0 }
 
   var stride = Cases.empty()
   stride.set_from(one, Run { first, count })

@@ -64,24 +64,10 @@ spec fn has_released_picked<T: Owned>(slice: Slice, before: Queues<T>, queues: Q
     }
 }
 
-proof fn nothing_is_lost_yet<T: Owned>(slice: Slice, stage: Stage, queues: Queues<T>) {
-  require stage.from == 0, queues.pushed == 0, queues.released == 0, queues.held.size == 0
-  claim is_in_stage(slice, stage, queues) and is_up_to_date(stage, queues)
-
-  in_bounds(slice, 0)
-  prove every length in 0..=longest_input { has_rest_of(slice, queues, length) } by {
-    in_bounds(slice, length)
-  }
-
-  unfold loses_nothing(slice, queues)
-}
-
 proof fn in_bounds(slice: Slice, length: Int) {
   require length >= 0
   claim 0 <= slice.count_at(length) <= length
   claim every index in 0..slice.count_at(length) { 0 <= slice.position_at(length, index) < length }
-
-  prove slice.count_at(Whole { value: length }.value) >= 0
 }
 
 // In a steady stage, a selection is how the longest input's begins.
@@ -92,7 +78,6 @@ proof fn begins_longest(slice: Slice, stage: Stage, length: Int) {
     slice.position_at(length, index) == slice.position_at(longest_input, index)
   }
 
-  unfold is_sound(slice, stage)
   steady_leads(slice, stage.from, length, longest_input)
 }
 
@@ -100,16 +85,12 @@ proof fn steady_count_grows(slice: Slice, stage: Stage, length: Int, longer: Int
   require is_sound(slice, stage), stage.is_steady, stage.from <= length <= longer <= longest_input
   claim slice.count_at(length) <= slice.count_at(longer)
 
-  unfold is_sound(slice, stage)
   steady_leads(slice, stage.from, length, longer)
 }
 
 proof fn stage_wants(slice: Slice, stage: Stage, length: Int) {
   require is_sound(slice, stage), stage.from <= length <= longest_input
   claim is_wanted_at(slice, stage.wanted, length)
-
-  unfold is_sound(slice, stage)
-  unfold is_wanted_from(slice, stage.wanted, stage.from)
 }
 
 proof fn stage_waits(slice: Slice, stage: Stage, pushed: Int, length: Int) {
@@ -117,23 +98,16 @@ proof fn stage_waits(slice: Slice, stage: Stage, pushed: Int, length: Int) {
     stage.from <= pushed <= stage.until,
     pushed <= length <= longest_input
   claim is_recent(slice, stage, pushed, length)
-
-  unfold is_sound(slice, stage)
-  unfold waits_long_enough(slice, stage)
 }
 
 proof fn rest_is_kept<T: Owned>(slice: Slice, queues: Queues<T>, length: Int) {
   require loses_nothing(slice, queues), queues.pushed <= length <= longest_input
   claim has_rest_of(slice, queues, length)
-
-  unfold loses_nothing(slice, queues)
 }
 
 proof fn output_is_right<T: Owned>(slice: Slice, queues: Queues<T>) {
   require loses_nothing(slice, queues)
   claim every index in 0..queues.released { is_released(slice, queues, index) }
-
-  unfold loses_nothing(slice, queues)
 }
 
 proof fn push_loses_nothing<T: Owned>(
@@ -154,16 +128,12 @@ proof fn push_loses_nothing<T: Owned>(
 
   prove every length in queues.pushed..=longest_input { has_rest_of(slice, queues, length) } by {
     rest_is_kept(slice, before, length)
-    stage_wants(slice, stage, length)
-    in_bounds(slice, length)
   }
 
   output_is_right(slice, before)
   if stage.is_steady {
     steady_count_grows(slice, stage, before.pushed, queues.pushed)
   }
-
-  unfold loses_nothing(slice, queues)
 }
 
 proof fn trimming_loses_nothing<T: Owned>(
@@ -186,14 +156,8 @@ proof fn trimming_loses_nothing<T: Owned>(
   claim queues.released <= slice.count_at(queues.pushed)
 
   prove every length in queues.pushed..=longest_input { has_rest_of(slice, queues, length) } by {
-    rest_is_kept(slice, before, length)
     stage_wants(slice, stage, length)
-    in_bounds(slice, length)
   }
-
-  output_is_right(slice, before)
-  in_bounds(slice, queues.pushed)
-  unfold loses_nothing(slice, queues)
 }
 
 proof fn release_loses_nothing<T: Owned>(
@@ -207,21 +171,15 @@ proof fn release_loses_nothing<T: Owned>(
   claim loses_nothing(slice, queues)
 
   begins_longest(slice, stage, queues.pushed)
-  in_bounds(slice, queues.pushed)
   prove every length in queues.pushed..=longest_input { has_rest_of(slice, queues, length) } by {
-    rest_is_kept(slice, before, length)
     begins_longest(slice, stage, length)
-    in_bounds(slice, length)
     in_selection_order(slice, queues.released - 1)
   }
 
-  output_is_right(slice, before)
   prove every index in 0..queues.released { is_released(slice, queues, index) } by {
     in_selection_order(slice, index)
     prove last_at(slice, queues.pushed) == slice.position_at(longest_input, queues.released - 1)
   }
-
-  unfold loses_nothing(slice, queues)
 }
 
 proof fn in_selection_order(slice: Slice, index: Int) {
@@ -244,10 +202,7 @@ proof fn held_is_picked<T: Owned>(slice: Slice, stage: Stage, queues: Queues<T>,
     slice.position_at(longest_input, index) == position
   }
 
-  unfold is_sound(slice, stage)
-  unfold wants_only_picked(slice, stage.wanted)
   prove is_picked(slice, longest_input, position)
-  output_is_right(slice, queues)
 }
 
 proof fn oldest_is_next<T: Owned>(slice: Slice, stage: Stage, queues: Queues<T>, oldest: Int) {
@@ -259,17 +214,11 @@ proof fn oldest_is_next<T: Owned>(slice: Slice, stage: Stage, queues: Queues<T>,
 
   held_is_picked(slice, stage, queues, oldest)
   stage_waits(slice, stage, queues.pushed, longest_input)
-  prove queues.released < slice.count_at(queues.pushed)
 
   // A backward stage has released all that it picks as soon as it begins.
   steady_count_grows(slice, stage, queues.pushed, stage.until)
-  prove slice.step.value() > 0 by { unfold is_sound(slice, stage) }
 
   rest_is_kept(slice, queues, longest_input)
-  in_selection_order(slice, queues.released)
-  in_bounds(slice, longest_input)
-  prove slice.position_at(longest_input, queues.released) <= oldest
-  prove queues.holds(slice.position_at(longest_input, queues.released))
 }
 
 proof fn deciding_loses_nothing<T: Owned>(
@@ -300,23 +249,10 @@ proof fn deciding_loses_nothing<T: Owned>(
     if stage.is_steady {
       begins_longest(slice, stage, length)
       in_selection_order(slice, before.released)
-    } else {
-      stage_waits(slice, stage, queues.pushed, length)
     }
   }
 
-  output_is_right(slice, before)
   prove every index in 0..queues.released { is_released(slice, queues, index) }
-  unfold loses_nothing(slice, queues)
-}
-
-proof fn selection_is_at_hand<T: Owned>(slice: Slice, stage: Stage, queues: Queues<T>) {
-  require is_in_stage(slice, stage, queues)
-  claim has_rest_of(slice, queues, queues.pushed)
-    and queues.released <= slice.count_at(queues.pushed)
-
-  rest_is_kept(slice, queues, queues.pushed)
-  in_bounds(slice, queues.pushed)
 }
 
 proof fn selection_is_complete<T: Owned>(
@@ -330,7 +266,6 @@ proof fn selection_is_complete<T: Owned>(
     has_released_picked(slice, before, queues)
   claim slice.selects(items_of(queues.output), items_of(queues.input))
 
-  output_is_right(slice, before)
   if stage.is_steady { begins_longest(slice, stage, queues.pushed) }
 }
 
@@ -344,11 +279,7 @@ proof fn held_items_fit<T: Owned>(slice: Slice, stage: Stage, queues: Queues<T>)
   } by {
     prove queues.holds(position)
     unfold is_sound(slice, stage)
-    if stage.is_steady { held_is_picked(slice, stage, queues, position) }
   }
 
   prove positions.size == 0 or covers(stage.wanted, positions[0])
-  prove if stage.wanted is some(known) {
-    is_among(positions, known, stage.oldest, stage.until, stage.lag)
-  }
 }

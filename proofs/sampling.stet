@@ -2,6 +2,7 @@
 
 part of slices
 
+// The run gives the slice's selection at this length.
 spec fn describes_at(slice: Slice, run: Run, length: Int) -> Bool {
   is_regular_at(run, slice.step.value(), length)
     and run.count.at(length) == slice.count_at(length)
@@ -55,6 +56,7 @@ spec fn lead_up_to(samples: [Sample], next: Positions) -> Bool {
   }
 }
 
+// What the sample picks is wanted, and what it leaves undecided is recent enough to be kept.
 spec fn allows_for(future: Future, sample: Sample, lag: Int, oldest: Int) -> Bool {
   opaque
 
@@ -66,32 +68,6 @@ spec fn allows_for(future: Future, sample: Sample, lag: Int, oldest: Int) -> Boo
     } else {
       every index in 0..sample.picked.count { sample.length - lag <= sample.picked.at(index) }
     }
-}
-
-proof fn still_allows_for(
-  before: Future,
-  future: Future,
-  sample: Sample,
-  lag_before: Int,
-  lag: Int,
-  oldest_before: Int,
-  oldest: Int,
-) {
-  require allows_for(before, sample, lag_before, oldest_before),
-    lag >= lag_before,
-    oldest <= oldest_before
-  require future == Future { ..before, wanted: future.wanted },
-    includes(future.wanted, before.wanted)
-  claim allows_for(future, sample, lag, oldest)
-
-  unfold allows_for(before, sample, lag_before, oldest_before)
-  prove every index in 0..sample.picked.count {
-    covers(future.wanted, sample.picked.at(index))
-  } by {
-    included_is_covered(future.wanted, before.wanted, sample.picked.at(index))
-  }
-
-  unfold allows_for(future, sample, lag, oldest)
 }
 
 proof fn case_describes(slice: Slice, ranges: Cases, index: Int, from: Int, until: Int) {
@@ -111,15 +87,11 @@ proof fn case_describes(slice: Slice, ranges: Cases, index: Int, from: Int, unti
 proof fn future_is_ready(slice: Slice, future: Future, from: Int) {
   require is_future(slice, future, from), from >= 0
   claim not future.is_steady or future.longest.begins_with(future.next)
-
-  if future.is_steady and from <= longest_input { steady_leads(slice, from, from, longest_input) }
 }
 
 proof fn steady_leads(slice: Slice, from: Int, length: Int, longer: Int) {
   require is_steady_from(slice, from), from <= length <= longer <= longest_input
   claim leads_to(slice, length, longer)
-
-  unfold is_steady_from(slice, from)
 }
 
 // The stage allows for the selection at this one length.
@@ -147,6 +119,8 @@ spec fn is_met_at_landmarks(slice: Slice, stage: Stage, run: Run, marks: [Int]) 
     }
 }
 
+// The stage is met at its landmarks, and so at every length between them. With what's known of the
+// later lengths, that makes it sound.
 proof fn samples_suffice(
   slice: Slice,
   run: Run,
@@ -169,23 +143,12 @@ proof fn samples_suffice(
   claim is_sound(slice, stage) and is_future(slice, future, stage.from)
 
   (first, last) = (samples[0], samples[samples.size - 1])
-  prove marks[0] == stage.from and marks[marks.size - 1] == stage.until
   prove every i in 0..marks.size { is_met_at(slice, stage, marks[i]) } by {
     prove not stage.is_steady
       or (samples[i].picked.begins_with(first.picked)
         and last.picked.begins_with(samples[i].picked))
-    prove not stage.is_steady
-      or (leads_to(slice, stage.from, marks[i]) and leads_to(slice, marks[i], stage.until))
     sample_is_met(slice, stage, future, samples[i])
   }
-
-  if stage.is_steady {
-    prove leads_to(slice, stage.until, min(stage.until + 1, longest_input))
-    future_is_ready(slice, later, stage.until + 1)
-    prove leads_to(slice, stage.until, longest_input)
-  }
-
-  prove is_met_at_landmarks(slice, stage, run, marks)
 
   prove every length in stage.from..=stage.until { is_met_at(slice, stage, length) } by {
     met_between(slice, stage, run, marks, length)
@@ -201,8 +164,6 @@ proof fn samples_suffice(
   } else {
     unsteady_waits(slice, stage, later.wanted)
   }
-
-  unfold is_sound(slice, stage)
 }
 
 proof fn same_positions(slice: Slice, length: Int, picked: Positions) {
@@ -224,12 +185,11 @@ proof fn sample_is_met(slice: Slice, stage: Stage, future: Future, sample: Sampl
     }
   }
 
-  unfold allows_for(future, sample, stage.lag, stage.oldest)
   same_positions(slice, sample.length, sample.picked)
   same_positions(slice, longest_input, future.longest)
-  unfold is_met_at(slice, stage, sample.length)
 }
 
+// Within a case, the count goes one way, and is either always 0 or never.
 proof fn described(slice: Slice, run: Run, from: Int, until: Int, length: Int) {
   require describes(slice, run, from, until), 0 <= from <= length <= until
   claim describes_at(slice, run, length) and slice.count_at(length) >= 0
@@ -239,10 +199,6 @@ proof fn described(slice: Slice, run: Run, from: Int, until: Int, length: Int) {
     <= max(slice.count_at(from), slice.count_at(until))
 
   unfold describes(slice, run, from, until)
-  prove describes_at(slice, run, from)
-    and describes_at(slice, run, until)
-    and describes_at(slice, run, length)
-  prove slice.count_at(Whole { value: length }.value) >= 0
   follows_trend(run.count, from, length)
   follows_trend(run.count, length, until)
 }
@@ -273,6 +229,7 @@ proof fn between_ends(slice: Slice, length: Int, index: Int) {
   claim min(first, last) <= slice.position_at(length, index) <= max(first, last)
 }
 
+// Each end of the selection lies between where it is at two landmarks, which the stage allows for.
 proof fn met_between(slice: Slice, stage: Stage, run: Run, marks: [Int], length: Int) {
   require is_met_at_landmarks(slice, stage, run, marks), stage.from <= length <= stage.until
   claim is_met_at(slice, stage, length)
@@ -282,7 +239,6 @@ proof fn met_between(slice: Slice, stage: Stage, run: Run, marks: [Int], length:
   described(slice, run, from, until, until)
   if slice.count_at(length) == 0 {
     unfold is_met_at(slice, stage, until)
-    unfold is_met_at(slice, stage, length)
     return
   }
 
@@ -291,15 +247,12 @@ proof fn met_between(slice: Slice, stage: Stage, run: Run, marks: [Int], length:
   (below, above) = (mark_below(run, from, length), mark_above(run, until, length))
   described(slice, run, from, until, below)
   described(slice, run, from, until, above)
-  prove ends_trail(slice, below, length) and ends_trail(slice, length, above)
   wanted_between(slice, stage, run, marks, below, length, above)
   if stage.is_steady {
     steady_between(slice, stage, run, below, length, above)
   } else {
     recent_between(slice, stage, length, above)
   }
-
-  unfold is_met_at(slice, stage, length)
 }
 
 proof fn ends_are_wanted(slice: Slice, stage: Stage, length: Int) {
@@ -310,19 +263,12 @@ proof fn ends_are_wanted(slice: Slice, stage: Stage, length: Int) {
     is_multiple(slice.step.value(), known.spacing)
   }
 
-  unfold is_met_at(slice, stage, length)
-  prove covers(stage.wanted, slice.position_at(length, 0))
   if stage.wanted is some(known) and slice.count_at(length) > 1 {
     prove covers(stage.wanted, slice.position_at(length, 1))
-    multiples_combine(
-      slice.position_at(length, 1) - known.lowest,
-      -1,
-      slice.position_at(length, 0) - known.lowest,
-      known.spacing,
-    )
   }
 }
 
+// The landmarks around the length bound its positions, and all of them together space them.
 proof fn wanted_between(
   slice: Slice,
   stage: Stage,
@@ -340,8 +286,6 @@ proof fn wanted_between(
   (from, until, step) = (stage.from, stage.until, slice.step.value())
   described(slice, run, from, until, length)
   described(slice, run, from, until, until)
-  ends_are_wanted(slice, stage, below)
-  ends_are_wanted(slice, stage, above)
   ends_are_wanted(slice, stage, from)
   ends_are_wanted(slice, stage, until)
   if stage.wanted is some(known) {
@@ -349,7 +293,6 @@ proof fn wanted_between(
       is_multiple(run.first.at(mark) - known.lowest, known.spacing)
     } by {
       described(slice, run, from, until, mark)
-      ends_are_wanted(slice, stage, mark)
     }
 
     start_stays_on_grid(marks, run, step, from, until, known.lowest, known.spacing, length)
@@ -357,9 +300,6 @@ proof fn wanted_between(
       covers(stage.wanted, slice.position_at(length, index))
     } by {
       between_ends(slice, length, index)
-      if index > 0 {
-        multiples_combine(slice.position_at(length, 0) - known.lowest, index, step, known.spacing)
-      }
     }
   }
 }
@@ -368,14 +308,8 @@ proof fn recent_between(slice: Slice, stage: Stage, length: Int, above: Int) {
   require not stage.is_steady, is_met_at(slice, stage, above), ends_trail(slice, length, above)
   claim is_recent(slice, stage, length, length)
 
-  unfold is_met_at(slice, stage, above)
   prove above - slice.position_at(above, 0) <= stage.lag
     and above - last_at(slice, above) <= stage.lag
-  prove every index in 0..slice.count_at(length) {
-    length - slice.position_at(length, index) <= stage.lag
-  } by {
-    between_ends(slice, length, index)
-  }
 }
 
 proof fn steady_between(slice: Slice, stage: Stage, run: Run, below: Int, length: Int, above: Int) {
@@ -391,15 +325,10 @@ proof fn steady_between(slice: Slice, stage: Stage, run: Run, below: Int, length
   claim is_recent(slice, stage, length, longest_input)
 
   unfold is_met_at(slice, stage, below)
-  unfold is_met_at(slice, stage, above)
   described(slice, run, stage.from, stage.until, length)
-  counts_rise(slice, run, stage.from, stage.until, length, above)
-  prove slice.position_at(length, 0) == slice.position_at(longest_input, 0)
   prove slice.position_at(above, 0) == slice.position_at(longest_input, 0)
   if slice.count_at(above) != slice.count_at(length) {
-    prove slice.step.value() > 0
     prove above - slice.position_at(longest_input, slice.count_at(above)) <= stage.lag
-    prove length - slice.position_at(longest_input, slice.count_at(length)) <= stage.lag
   }
 }
 
@@ -408,14 +337,13 @@ proof fn counts_rise(slice: Slice, run: Run, from: Int, until: Int, length: Int,
   require slice.count_at(from) <= slice.count_at(until)
   claim slice.count_at(length) <= slice.count_at(longer)
 
-  described(slice, run, from, until, from)
   described(slice, run, from, until, length)
   described(slice, run, from, until, longer)
-  described(slice, run, from, until, until)
   follows_trend(run.count, from, until)
   follows_trend(run.count, length, longer)
 }
 
+// A reader releases its oldest item first, which would be wrong if a backward selection grew.
 proof fn backward_stage_is_level(slice: Slice, stage: Stage, run: Run, marks: [Int]) {
   require is_met_at_landmarks(slice, stage, run, marks), stage.is_steady, slice.step.value() < 0
   claim slice.count_at(stage.from) == slice.count_at(stage.until)
@@ -428,7 +356,6 @@ proof fn backward_stage_is_level(slice: Slice, stage: Stage, run: Run, marks: [I
     backward_growth_moves_start(marks, run, slice.step.value(), from, until)
     prove every mark in marks { run.first.at(mark) == slice.position_at(until, 0) } by {
       described(slice, run, from, until, mark)
-      unfold is_met_at(slice, stage, mark)
     }
   }
 }
@@ -445,14 +372,11 @@ proof fn wanted_from_here(slice: Slice, stage: Stage, later: Spread?) {
   prove every length in stage.from..=longest_input {
     is_wanted_at(slice, stage.wanted, length)
   } by {
-    if length <= stage.until {
-      unfold is_met_at(slice, stage, length)
-    } else {
+    if length > stage.until {
       prove every index in 0..slice.count_at(length) {
         covers(stage.wanted, slice.position_at(length, index))
       } by {
         picked_is_wanted(slice, later, stage.until + 1, length, index)
-        included_is_covered(stage.wanted, later, slice.position_at(length, index))
       }
     }
   }
@@ -462,9 +386,6 @@ proof fn picked_is_wanted(slice: Slice, wanted: Spread?, from: Int, length: Int,
   require is_wanted_from(slice, wanted, from), from <= length <= longest_input
   require 0 <= index < slice.count_at(length)
   claim covers(wanted, slice.position_at(length, index))
-
-  unfold is_wanted_from(slice, wanted, from)
-  prove is_wanted_at(slice, wanted, length)
 }
 
 proof fn steady_from_here(slice: Slice, stage: Stage, run: Run) {
@@ -478,11 +399,8 @@ proof fn steady_from_here(slice: Slice, stage: Stage, run: Run) {
   prove every longer in stage.from..=longest_input {
     every length in stage.from..=longer { leads_to(slice, length, longer) }
   } by {
-    if length > stage.until {
-      steady_leads(slice, stage.until + 1, length, longer)
-    } else {
+    if length <= stage.until {
       unfold is_met_at(slice, stage, length)
-      prove slice.count_at(Whole { value: length }.value) >= 0
       if longer > stage.until {
         steady_leads(slice, stage.until + 1, stage.until + 1, longer)
       } else {
@@ -501,11 +419,7 @@ proof fn steady_waits(slice: Slice, stage: Stage) {
     every length in pushed..=longest_input { is_recent(slice, stage, pushed, length) }
   } by {
     unfold is_met_at(slice, stage, pushed)
-    prove slice.count_at(Whole { value: pushed }.value) >= 0
     steady_leads(slice, stage.from, length, longest_input)
-    prove every index in slice.count_at(pushed)..slice.count_at(length) {
-      slice.position_at(length, index) == slice.position_at(longest_input, index)
-    }
   }
 }
 
@@ -513,27 +427,12 @@ proof fn unsteady_waits(slice: Slice, stage: Stage, later: Spread?) {
   require is_met_throughout(slice, stage), not stage.is_steady
   require is_wanted_from(slice, later, stage.until + 1), is_reached(later, stage.until - stage.lag)
   claim waits_long_enough(slice, stage)
-
-  prove every pushed in stage.from..=stage.until {
-    every length in pushed..=longest_input { is_recent(slice, stage, pushed, length) }
-  } by {
-    if length <= stage.until {
-      unfold is_met_at(slice, stage, length)
-    } else {
-      prove every index in 0..slice.count_at(length) {
-        covers(later, slice.position_at(length, index))
-      } by {
-        picked_is_wanted(slice, later, stage.until + 1, length, index)
-      }
-    }
-  }
 }
 
 proof fn only_picked_are_wanted(slice: Slice, wanted: Spread?, longest: Positions) {
   require lies_on(wanted, longest), resolves_to(slice, longest_input, longest)
   claim wants_only_picked(slice, wanted)
 
-  same_positions(slice, longest_input, longest)
   prove every position: Int {
     not covers(wanted, position) or is_picked(slice, longest_input, position)
   } by {

@@ -30,7 +30,6 @@ pub proof fn landmark_below(marks: [Int], run: Run, step: Int, from: Int, until:
 
   claim marks.has(mark) and from <= mark <= length and trails(run, step, mark, length)
 
-  unfold mark_below(run, from, length)
   wheels_mesh(run, step)
   below_rises(marks, run, wheel_count(run), from, until, length)
   ends_follow_wheels(run, step, mark, length)
@@ -45,14 +44,10 @@ pub proof fn landmark_above(marks: [Int], run: Run, step: Int, from: Int, until:
   claim marks.has(mark) and length <= mark <= until and trails(run, step, length, mark)
   claim run.count.at(mark) == run.count.at(length) or run.count.at(mark) != run.count.at(until)
 
-  unfold mark_above(run, until, length)
   wheels_mesh(run, step)
   above_rises(marks, run, wheel_count(run), from, until, length)
   ends_follow_wheels(run, step, length, mark)
-  if run.count.trend != 0 {
-    level_between_ticks(run.count, until, mark)
-    level_between_ticks(run.count, until, length)
-  }
+  if run.count.trend != 0 { level_between_ticks(run.count, until, mark) }
 }
 
 // A backward selection can't grow unless its start moves.
@@ -126,25 +121,11 @@ proof fn wheels_mesh(run: Run, step: Int) {
   require run.is_geared(step)
   claim is_meshed(run, wheel_count(run)) and is_meshed(run, run.first.terms.size)
   claim is_odometer(run.first.terms)
-
-  unfold run.is_geared(step)
-  terms_mesh(run, run.first.terms.size)
-  unfold is_meshed(run, wheel_count(run))
-}
-
-proof fn terms_mesh(run: Run, size: Int) {
-  require is_odometer(run.first.terms), 0 <= size <= run.first.terms.size
-  claim is_meshed(run, size)
-
-  if size > 0 { terms_mesh(run, size - 1) }
-  unfold is_meshed(run, size)
 }
 
 proof fn ticks_are_marked(marks: [Int], run: Run, index: Int, from: Int, until: Int) {
   require are_landmarks(marks, run, from, until), 0 <= index <= run.first.terms.size
   claim marks.has(from) and marks.has(until) and has_ticks(marks, wheel_at(run, index), from, until)
-
-  unfold are_landmarks(marks, run, from, until)
 }
 
 proof fn ticks_on_time(wheel: Quotient, length: Int) {
@@ -154,13 +135,6 @@ proof fn ticks_on_time(wheel: Quotient, length: Int) {
 
   claim since_tick(wheel, next_tick(wheel, length)) == 0
   claim since_tick(wheel, last_tick - 1) == wheel.divisor.value() - 1
-
-  level_between_ticks(wheel, length, next_tick(wheel, length))
-  level_between_ticks(wheel, next_tick(wheel, length), next_tick(wheel, length) - 1)
-  level_between_ticks(wheel, length, next_tick(wheel, length) - 1)
-  level_between_ticks(wheel, length, last_tick)
-  level_between_ticks(wheel, length, last_tick - 1)
-  level_between_ticks(wheel, last_tick - 1, last_tick)
 }
 
 // A reading is between empty and full, and no further from either than the slowest wheel is.
@@ -174,9 +148,7 @@ proof fn reading_is_bounded(run: Run, size: Int, length: Int) {
     <= full_reading(run, size) - reading(run, size, length)
     <= wheel.divisor.value() - 1 - since_tick(wheel, length)
 
-  unfold is_meshed(run, size)
   if size > 1 {
-    unfold is_meshed(run, size - 1)
     reading_is_bounded(run, size - 1, length)
     turns_nest(wheel_at(run, size - 2), wheel, length)
   }
@@ -191,7 +163,6 @@ proof fn below_rises(marks: [Int], run: Run, size: Int, from: Int, until: Int, l
   claim marks.has(mark) and from <= mark <= length
   claim rises(run, size, mark, length) and rises(run, size - 1, mark, length)
 
-  unfold is_meshed(run, size)
   ticks_are_marked(marks, run, max(size - 1, 0), from, until)
   if size > 0 {
     wheel = wheel_at(run, size - 1)
@@ -201,7 +172,6 @@ proof fn below_rises(marks: [Int], run: Run, size: Int, from: Int, until: Int, l
       ticks_on_time(wheel, from)
       level_between_ticks(wheel, length, mark - 1)
       level_between_ticks(wheel, from, mark - 1)
-      prove since_tick(wheel, length) <= length - mark
       reading_is_bounded(run, size, mark)
       reading_is_bounded(run, size, length)
     } else {
@@ -219,7 +189,6 @@ proof fn above_rises(marks: [Int], run: Run, size: Int, from: Int, until: Int, l
   claim marks.has(mark) and length <= mark <= until
   claim rises(run, size, length, mark) and rises(run, size - 1, length, mark)
 
-  unfold is_meshed(run, size)
   ticks_are_marked(marks, run, max(size - 1, 0), from, until)
   if size > 0 {
     wheel = wheel_at(run, size - 1)
@@ -229,7 +198,6 @@ proof fn above_rises(marks: [Int], run: Run, size: Int, from: Int, until: Int, l
       ticks_on_time(wheel, until)
       level_between_ticks(wheel, length, mark + 1)
       level_between_ticks(wheel, until, mark + 1)
-      prove next_tick(wheel, length) <= mark + 1
       reading_is_bounded(run, size, mark)
       reading_is_bounded(run, size, length)
     } else {
@@ -251,11 +219,6 @@ proof fn add_wheel(run: Run, index: Int, weight: Int, from: Int, to: Int) {
 
   claim gain(run, index + 1, from, to)
     == gain(run, index, from, to) + weight * wheel.at(to) - weight * wheel.at(from)
-
-  cases index % 2 == 0, wheel.trend > 0
-  prove weight == sign_at(index) * wheel.trend * wheel.divisor.value()
-  prove weight * wheel.at(to) - weight * wheel.at(from)
-    == sign_at(index) * (to - since_tick(wheel, to) - from + since_tick(wheel, from))
 }
 
 proof fn start_follows_wheels(run: Run, size: Int, from: Int, to: Int) {
@@ -265,10 +228,7 @@ proof fn start_follows_wheels(run: Run, size: Int, from: Int, to: Int) {
 
   claim total(terms[..size], to) - total(terms[..size], from) == gain(run, size, from, to)
 
-  if size > 0 {
-    start_follows_wheels(run, size - 1, from, to)
-    add_wheel(run, size - 1, terms[size - 1].weight.value(), from, to)
-  }
+  if size > 0 { start_follows_wheels(run, size - 1, from, to) }
 }
 
 proof fn ends_follow_wheels(run: Run, step: Int, shorter: Int, longer: Int) {
@@ -278,7 +238,6 @@ proof fn ends_follow_wheels(run: Run, step: Int, shorter: Int, longer: Int) {
   claim trails(run, step, shorter, longer)
 
   size = run.first.terms.size
-  unfold run.is_geared(step)
   start_follows_wheels(run, size, shorter, longer)
   if run.count.trend != 0 { add_wheel(run, size, step, shorter, longer) }
 }

@@ -18,15 +18,12 @@ pub proof fn start_stays_on_grid(
   require spacing >= 0, every mark in marks { is_multiple(run.first.at(mark) - origin, spacing) }
   claim is_multiple(run.first.at(length) - origin, spacing)
 
-  ticks_are_marked(marks, run, 0, from, until)
   if length > from {
     start_stays_on_grid(marks, run, step, from, until, origin, spacing, length - 1)
     if run.first.at(length) != run.first.at(length - 1) {
-      wheels_mesh(run, step)
       like = like_tick(run, run.first.terms.size, from, length)
       like_tick_is_marked(marks, run, run.first.terms.size, from, until, length)
       same_ticks_same_move(run, run.first.terms.size, like, length)
-      same_ticks_same_move(run, run.first.terms.size, length, length)
       multiples_combine(run.first.at(like) - origin, -1, run.first.at(like - 1) - origin, spacing)
       multiples_combine(
         run.first.at(length - 1) - origin,
@@ -85,8 +82,6 @@ proof fn like_tick_is_marked(
     level_between_ticks(wheel, from, length)
     level_between_ticks(wheel, first, length)
     if size < terms.size { level_between_ticks(wheel_at(run, size), first, like) }
-    prove from < like <= length and ticks(run, size - 1, like)
-    prove size == terms.size or not ticks(run, size, like)
     prove every i in 0..terms.size { ticks(run, i, like) == ticks(run, i, length) } by {
       if i < size - 1 {
         turns_nest(wheel_at(run, i), wheel, like)
@@ -120,7 +115,4 @@ proof fn moves_on_tick(wheel: Quotient, length: Int) {
   require wheel.trend == 1
   claim wheel.at(length)
     == wheel.at(length - 1) + if since_tick(wheel, length) == 0 { 1 } else { 0 }
-
-  level_between_ticks(wheel, length, length - 1)
-  ticks_on_time(wheel, length)
 }

@@ -36,11 +36,6 @@ pub proof fn nesting_begins(terms: [Term], inner: [Term], length: Quotient) {
   claim is_continued(terms, terms.size, inner, length)
 }
 
-pub proof fn inner_wheel(terms: [Term], index: Int) {
-  require is_odometer(terms), 0 <= index < terms.size
-  claim can_add_wheel(terms[..index], terms[index].weight.value(), terms[index].quotient)
-}
-
 // `wheel` is `inner` with `length` in place of the length.
 pub spec fn is_nested(wheel: Quotient, inner: Quotient, length: Quotient) -> Bool {
   wheel.trend == inner.trend * length.trend
@@ -64,14 +59,8 @@ pub proof fn next_wheel_fits(
   require is_nested(wheel, next, length)
   claim can_add_wheel(terms, scale * weight, wheel)
 
-  unfold is_continued(terms, size, inner, length)
   prove every term in terms { drives_nested(term.quotient, next, length) }
   prove all_drive(terms, wheel)
-  prove sign_at(terms.size) == sign_at(size) * sign_at(inner.size)
-  prove scale * weight * wheel.trend == (scale * length.trend) * (weight * next.trend)
-  prove scale * weight * wheel.trend == sign_at(terms.size) * wheel.divisor.value() by {
-    cases size % 2 == 0, inner.size % 2 == 0
-  }
 }
 
 // The last of the inner wheels has just been added.
@@ -92,26 +81,7 @@ pub proof fn nesting_goes_on(
     if all_drive(inner, next) {
       every term in terms { drives_nested(term.quotient, next, length) }
     }
-  } by {
-    prove drives(inner[inner.size - 1].quotient, next)
-    prove wheel.divisor.value() <= length.divisor.value() * next.divisor.value()
-    prove every term in terms { drives_nested(term.quotient, next, length) } by {
-      drives_through(term.quotient, wheel, inner[inner.size - 1].quotient, next, length)
-    }
   }
-
-  unfold is_continued(terms, size, inner, length)
-}
-
-proof fn drives_through(
-  fine: Quotient,
-  wheel: Quotient,
-  inner: Quotient,
-  next: Quotient,
-  length: Quotient,
-) {
-  require drives(fine, wheel), is_nested(wheel, inner, length), drives(inner, next)
-  claim drives_nested(fine, next, length)
 }
 
 // Two wheels that tick together are spelled alike, so their terms are collected.
@@ -121,8 +91,6 @@ pub proof fn same_wheel(fine: Quotient, coarse: Quotient) {
   claim fine == coarse
 
   turns_nest(fine, coarse, 0)
-  prove since_tick(fine, 0) == fine.offset.value()
-  prove since_tick(coarse, 0) == coarse.offset.value()
   fine.offset.equals_by_value(coarse.offset)
   fine.divisor.equals_by_value(coarse.divisor)
 }

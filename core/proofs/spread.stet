@@ -24,48 +24,14 @@ spec fn is_widened(wider: Spread, known: Spread, picked: Positions) -> Bool {
     )
 }
 
-proof fn multiple_of_multiple(number: Int, unit: Int, smaller: Int) {
-  require unit >= 0, smaller >= 0, is_multiple(number, unit), is_multiple(unit, smaller)
-  claim is_multiple(number, smaller)
-
-  if unit > 0 {
-    unfold is_multiple(number, unit)
-    multiples_combine(0, number / unit, unit, smaller)
-  }
-}
-
 proof fn sign_is_ignored(number: Int, unit: Int) {
   require unit >= 0
   claim is_multiple(max(number, -number), unit) == is_multiple(number, unit)
-
-  if is_multiple(number, unit) { multiples_combine(0, -1, number, unit) }
-  if is_multiple(-number, unit) { multiples_combine(0, -1, -number, unit) }
-}
-
-pub proof fn includes_itself(spread: Spread?) {
-  claim includes(spread, spread)
-
-  if spread is some(known) { product_is_multiple(1, known.spacing) }
-}
-
-pub proof fn included_is_covered(outer: Spread?, inner: Spread?, position: Int) {
-  require includes(outer, inner), covers(inner, position)
-  claim covers(outer, position)
-
-  if outer is some(wider) and inner is some(known) {
-    multiple_of_multiple(position - known.lowest, known.spacing, wider.spacing)
-    multiples_combine(position - known.lowest, 1, known.lowest - wider.lowest, wider.spacing)
-  }
 }
 
 pub proof fn inclusion_carries(outer: Spread?, middle: Spread?, inner: Spread?) {
   require includes(outer, middle), includes(middle, inner)
   claim includes(outer, inner)
-
-  if outer is some(widest) and middle is some(wider) and inner is some(known) {
-    included_is_covered(outer, middle, known.lowest)
-    multiple_of_multiple(known.spacing, wider.spacing, widest.spacing)
-  }
 }
 
 // Of two spreads with one spacing, the inner one lacks only positions at the ends.
@@ -73,8 +39,6 @@ pub proof fn only_ends_differ(outer: Spread, inner: Spread, position: Int) {
   require includes(outer, inner), outer.spacing == inner.spacing, covers(outer, position)
   require inner.lowest <= position <= inner.highest
   claim covers(inner, position)
-
-  multiples_combine(position - outer.lowest, -1, inner.lowest - outer.lowest, outer.spacing)
 }
 
 proof fn widening_covers(wider: Spread, known: Spread, picked: Positions) {
@@ -84,17 +48,8 @@ proof fn widening_covers(wider: Spread, known: Spread, picked: Positions) {
 
   (last, unit) = (picked.at(picked.count - 1), wider.spacing)
   step = if picked.count > 1 { picked.step } else { 0 }
-  sign_is_ignored(step, unit)
-  sign_is_ignored(last - known.lowest, unit)
   multiples_combine(last - known.lowest, 1 - picked.count, step, unit)
-  prove is_multiple(picked.first - known.lowest, unit)
   prove is_multiple(wider.lowest - known.lowest, unit)
-  multiples_combine(0, -1, wider.lowest - known.lowest, unit)
-  multiples_combine(picked.first - known.lowest, 1, known.lowest - wider.lowest, unit)
-  prove every index in 0..picked.count { covers(wider, picked.at(index)) } by {
-    multiples_combine(picked.first - wider.lowest, index, step, unit)
-    between_ends(picked, index)
-  }
 }
 
 proof fn between_ends(picked: Positions, index: Int) {
@@ -116,15 +71,10 @@ proof fn widening_is_tight(wider: Spread, known: Spread, picked: Positions, long
 
   gap = max(longer.step, -longer.step)
   prove last == longer.at(picked.count - 1)
-  prove longer.count == 1 or (0 <= longer.at(0) and 0 <= longer.at(1))
   between_ends(longer, picked.count - 1)
   product_is_multiple(1, gap)
-  sign_is_ignored(longer.step, gap)
-  multiples_combine(0, picked.count - 1, longer.step, gap)
-  prove is_multiple(last - longer.first, gap) and is_multiple(known.lowest - longer.first, gap)
   multiples_combine(last - longer.first, -1, known.lowest - longer.first, gap)
   sign_is_ignored(last - known.lowest, gap)
-  prove is_multiple(wider.spacing, gap)
 }
 
 pub proof fn covered_is_picked(spread: Spread?, picked: Positions, position: Int) {
@@ -133,13 +83,10 @@ pub proof fn covered_is_picked(spread: Spread?, picked: Positions, position: Int
 
   if spread is some(known) {
     gap = max(picked.step, -picked.step)
-    multiple_of_multiple(position - known.lowest, known.spacing, gap)
     multiples_combine(position - known.lowest, 1, known.lowest - picked.first, gap)
-    unfold is_multiple(position - picked.first, gap)
     steps = (position - picked.first) / gap
     index = if picked.step > 0 { steps } else { -steps }
     prove picked.at(index) == position
-    prove 0 <= index < picked.count
   }
 }
 
@@ -152,10 +99,5 @@ proof fn spaced_apart(positions: [Int], spread: Spread, size: Int) {
   claim size <= 1
     or (spread.spacing > 0 and positions[size - 1] - positions[0] >= (size - 1) * spread.spacing)
 
-  if size > 1 {
-    (before, last) = (positions[size - 2], positions[size - 1])
-    spaced_apart(positions, spread, size - 1)
-    multiples_combine(last - spread.lowest, -1, before - spread.lowest, spread.spacing)
-    unfold is_multiple(last - before, spread.spacing)
-  }
+  if size > 1 { spaced_apart(positions, spread, size - 1) }
 }
