@@ -13,6 +13,7 @@ pub unique type Reader<T: Owned> {
 }
   claim @stages.size > 0 and is_plan(@slice, @stages)
   claim is_in_stage(@slice, current(@stages), @queues) and is_up_to_date(current(@stages), @queues)
+  claim @settles_at == @slice.settles_at()
   claim if @settles_at is some(length) { @slice.is_settled_from(length) }
   claim if @slice.hold_back() returns :at_most(room) {
     every stage in @stages { stage.most_held() <= room }
@@ -41,7 +42,7 @@ pub fn Reader.new(slice: Slice) -> Reader<T> {
 // Takes the input's next item.
 pub fn Reader.push(edit self, take item: T) {
   // Only counting more items than an Int can hold makes it panic.
-  claim never panics except [Queues.push, "deep recursion"]
+  claim never panics except [too_many_items, "deep recursion"]
   claim @slice == old @slice and identical(@input(), (old self).input() + [old item])
   claim identical(@handed_on(), (old self).handed_on())
 
@@ -91,6 +92,7 @@ pub fn Reader.finish(take self) -> List<T> {
 pub fn Reader.has_enough(self) -> Bool {
   // A caller who stops here loses nothing, however long the input would have been.
   claim if result { @slice.is_settled_from(@input().size) }
+  claim result == (@slice.settles_at() is some(length) and @input().size >= length)
 
   @settles_at is some(length) and @queues.pushed >= length
 }

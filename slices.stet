@@ -15,7 +15,7 @@ import ./core/landmarks {
 }
 import ./core/numbers { Whole, is_multiple, one }
 import ./core/positions
-import ./core/queues { Queues, items_of }
+import ./core/queues { Queues, items_of, too_many_items }
 import ./core/quotient { Quotient }
 import ./core/settling
 import ./core/spread {

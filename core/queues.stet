@@ -65,10 +65,12 @@ pub fn Queues.push(edit self, take item: T, is_wanted: Bool) {
   }
 
   entry = Entry { position: @pushed, item }
-  @pushed += 1
+  @pushed = @pushed.checked_add(1) else too_many_items()
   @input = proof_only(@input + [entry])
   if is_wanted { @held.push_back(entry) }
 }
+
+pub fn too_many_items() -> never { panic("the input has more items than an Int can count") }
 
 pub fn Queues.take_ready(edit self) -> T? {
   claim (result is not none) == (old @ready.size > 0)
