@@ -21,6 +21,7 @@
 - Independence is about positions counted from the front, so "the last three" depends on length. A
   slice that picks nothing from some length on is independent.
 - A slice that settles only beyond the largest Int is independent, but `settles_at()` is none.
-- A number from `hold_back()` covers the lengths that an Int can hold.
+- A number from `hold_back()` covers the lengths that an Int can hold, so `last(Int.max_value())` needs
+  no room. It doesn't count the item that's being pushed, or those that are ready for `next()`.
 - `Positions` with fewer than two items have a step of 1, and empty ones begin at 0, so equal
   selections compare equal.

@@ -90,12 +90,30 @@ For every length:
   selection, even one that's too long for an Int. A length from `settles_at()` is the least from which
   the selection stays the same.
 
-The proofs rely on the claims of Stet's big integers, and `pick` is proved for lists of Int.
+For every input whose length an Int can hold:
+- One pass gives the whole selection. What `next()` returns, followed by what `finish()` does, is
+  exactly the picked items in order, however seldom `next()` is called.
+- Between calls, a reader never holds back more items than `hold_back()` says. Once `next()` has
+  returned none, those are all the items that it has.
+- `has_enough()` is true from the length that `settles_at()` gives, and only when no longer input
+  could change the selection.
+- `hold_back()` always comes to an answer. Neither it nor a reader's `new`, `push` and `finish` can
+  panic, short of running out of stack or memory.
+
+proved.stet also proves the whole loop on a list of Int: it ends, never panics, and gives the
+selection in that room, whether or not it stops at `has_enough()`.
+
+The proofs rely on the claims of std and of Stet's big integers. Generic code is proved for the types
+that this package gives it, which are Int for `pick`, and Int and Text for `Reader`.
 
 ## What's only tested
 These are compared with a model that slices real lists, for every small request and for random chains:
 - That building a slice, and asking whether it's independent, always come to an answer.
-- That every slice which is independent of length is declared so.
-- All that's said of `hold_back()` and `Reader`.
+- That every slice which is independent of length is declared so, and that `settles_at()` and
+  `has_enough()` find every slice that settles.
+- That `hold_back()` is `:unbounded` only if it has to be, and how near it is to the least possible.
+  The proofs would allow any larger number. Sizes up to the largest Int are tested on examples.
+- That `held_count()` is the number of items still alive in a reader, counted as they're dropped.
+- That the formulas in a slice's text give the positions that it picks.
 
-The number of cases, and their text, are tested on examples.
+The number of cases, and the text's exact spelling, are tested on examples.
