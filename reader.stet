@@ -13,7 +13,7 @@ pub unique type Reader<T: Owned> {
 }
   claim @stages.size > 0 and is_plan(@slice, @stages)
   claim is_in_stage(@slice, current(@stages), @queues) and is_up_to_date(current(@stages), @queues)
-  claim @settles_at == @slice.settles_at()
+  claim if @slice.settles_at() returns settled { @settles_at == settled }
   claim if @settles_at is some(length) { @slice.is_settled_from(length) }
   claim if @slice.hold_back() returns :at_most(room) {
     every stage in @stages { stage.most_held() <= room }
@@ -92,7 +92,9 @@ pub fn Reader.finish(take self) -> List<T> {
 pub fn Reader.has_enough(self) -> Bool {
   // A caller who stops here loses nothing, however long the input would have been.
   claim if result { @slice.is_settled_from(@input().size) }
-  claim result == (@slice.settles_at() is some(length) and @input().size >= length)
+  claim if @slice.settles_at() returns settled {
+    result == (settled is some(length) and @input().size >= length)
+  }
 
   @settles_at is some(length) and @queues.pushed >= length
 }

@@ -204,6 +204,9 @@ pub fn Slice.is_independent_of_length(self) -> Bool {
 // Returns the least length from which the positions stay the same, so that a reader can stop there.
 // It's none if there's no such length, or if it's too large for an Int.
 pub fn Slice.settles_at(self) -> Length? {
+  claim never panics except ["deep recursion"]
+  claim terminates
+
   // No longer input changes the selection, and one that's an item shorter does.
   claim if result is some(from) { @is_settled_from(from) }
   claim if result is some(from) { from == 0 or not @picks_alike(from - 1, from) }
