@@ -49,13 +49,16 @@ A step of 0 or a negative count is a caller's mistake, and panics. Check a numbe
 
 | To ask | Returns |
 |-|-|
-| `s.resolve(length)` | `Positions`, with `first`, `step`, `count`, `get(i)` and `list()`. A `for` can loop over it. |
+| `s.resolve(length)` | `Positions`, with `first`, `step`, `count`, `get(i)`, `last()`, `has(position)` and `list()`. A `for` can loop over it. |
 | `s.pick(items)` | A copy of the picked items. |
 | `s.is_independent_of_length()` | Whether all sufficiently long inputs give the same positions. |
 | `s.settles_at()` | The least length from which they do, or none. |
 | `s.hold_back()` | How many items a one-pass reader needs room for: `:at_most(k)` or `:unbounded`. |
 | `Reader<T>.new(s)` | Such a reader, with `push(item)`, `next()`, `finish()` and `held_count()`. Its `has_enough()` says that you can stop reading. |
 | `"{s}"`, `s.case_count()` | The cases, and how many there are. |
+
+`get`, `last` and `has` take no longer for a huge selection. `Positions` also has an iterator's other
+methods, which go through it one position at a time, so write `count` and not `count()`.
 
 ## Cases
 A slice doesn't remember its steps. It keeps a case for each range of lengths, whose formulas may use
@@ -86,6 +89,7 @@ For every length:
   would pick in turn, in the same order.
 - No resolved position is out of bounds. Resolving never panics, short of running out of stack or
   memory.
+- `get`, `last` and `has` give the right answer about those positions, for any Int, and never panic.
 - A slice is declared independent of length only when no sufficiently long input could change its
   selection, even one that's too long for an Int. A length from `settles_at()` is the least from which
   the selection stays the same.

@@ -38,10 +38,28 @@ pub fn evenly_spaced(first: Length, step: Step, count: Length) -> Positions {
 
 // Returns the position of the selection's item number `index`, or none if there's no such item.
 pub fn Positions.get(self, index: Int) -> Length? {
+  claim never panics
   claim (result is not none) == (0 <= index < @count)
   claim if result is some(position) { position == @at(index) }
 
   if 0 <= index < @count { @first + index * @step } else { none }
+}
+
+// This and `has` take the place of an iterator's, which would go through every position.
+pub fn Positions.last(self) -> Length? {
+  claim never panics
+  claim (result is not none) == (@count > 0)
+  claim if result is some(position) { position == @at(@count - 1) }
+
+  @get(@count - 1)
+}
+
+// Whether the item at `position` is picked.
+pub fn Positions.has(self, position: Int) -> Bool {
+  claim never panics
+  claim result == any index in 0..@count { @at(index) == position }
+
+  position >= 0 and @get((position - @first) / @step) == position
 }
 
 pub Positions is Iterator {
