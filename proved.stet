@@ -65,8 +65,12 @@ pub proof fn settled_positions_stay(slice: Slice, length: Length) {
   }
 }
 
-// The named steps keep what their names say.
-pub proof fn named_steps(slice: Slice, count: Length, length: Length) {
+// The named steps keep what their names say. That goes for lengths that are too long for an Int
+// too, since independence of length rests on those.
+pub proof fn named_steps(slice: Slice, count: Length, n: Whole) {
+  require n.value >= 0
+
+  spec length = n.value
   spec size = slice.count_at(length)
   spec cut = min(count, size)
 
@@ -77,7 +81,10 @@ pub proof fn named_steps(slice: Slice, count: Length, length: Length) {
 }
 
 // Stepping starts at the first item, or at the last if it goes backward, and doesn't stop early.
-pub proof fn stepping(slice: Slice, step: Step, length: Length) {
+pub proof fn stepping(slice: Slice, step: Step, n: Whole) {
+  require n.value >= 0
+
+  spec length = n.value
   spec size = slice.count_at(length)
   spec start = if step > 0 { 0 } else { size - 1 }
   spec stepped = slice.step_by(step)
