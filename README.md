@@ -84,6 +84,9 @@ chains. The others get a larger number, mostly because the items that could stil
 unevenly spaced, and the reader keeps those in between. `[:1001][::-1000]` gets 1000, where 2 would do.
 
 ## What's proved
+Building a slice from valid steps and counts, and asking whether it's independent, always come to an
+answer. They can't panic, short of running out of stack or memory. That puts no limit on their time.
+
 For every length:
 - A slice picks what the first table says. A combined slice picks exactly the positions that its steps
   would pick in turn, in the same order.
@@ -112,7 +115,6 @@ that this package gives it, which are Int for `pick`, and Int and Text for `Read
 
 ## What's only tested
 These are compared with a model that slices real lists, for every small request and for random chains:
-- That building a slice, and asking whether it's independent, always come to an answer.
 - That every slice which is independent of length is declared so, and that `settles_at()` and
   `has_enough()` find every slice that settles.
 - That `hold_back()` is `:unbounded` only if it has to be, and how near it is to the least possible.

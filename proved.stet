@@ -65,6 +65,21 @@ pub proof fn settled_positions_stay(slice: Slice, length: Length) {
   }
 }
 
+// Each named step comes to an answer, whatever slice it's given.
+pub fn each_named_step(slice: Slice, count: Length, step: Step) -> List<Slice> {
+  claim never panics except ["deep recursion"]
+  claim terminates
+
+  [
+    slice.first(count),
+    slice.last(count),
+    slice.drop_first(count),
+    slice.drop_last(count),
+    slice.step_by(step),
+    slice.reversed(),
+  ]
+}
+
 // The named steps keep what their names say. That goes for lengths that are too long for an Int
 // too, since independence of length rests on those.
 pub proof fn named_steps(slice: Slice, count: Length, n: Whole) {

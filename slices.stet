@@ -58,6 +58,8 @@ pub spec fn Slice.position_at(self, length: Int, index: Int) -> Int {
 // Python's `[start:stop:step]`. A negative index counts from the back, and one that's left out is
 // the end that the step leaves from or heads for.
 pub fn Slice.new(start: Int? = none, stop: Int? = none, step: Step = 1) -> Slice {
+  claim never panics except ["deep recursion"]
+  claim terminates
   claim every n: Whole {
     if n.value >= 0 {
       result.walks(n.value, start_at(start, step, n.value), stop_at(stop, step, n.value), step)
@@ -81,6 +83,8 @@ pub fn Slice.new(start: Int? = none, stop: Int? = none, step: Step = 1) -> Slice
 
 // The items between two ends, as in `Slice.between(:front(1), :back(3))`.
 pub fn Slice.between(start: End, stop: End) -> Slice {
+  claim never panics except ["deep recursion"]
+  claim terminates
   claim every n: Whole {
     if n.value >= 0 {
       result.count_at(n.value) == max(stop.at(n.value) - start.at(n.value), 0)
@@ -110,6 +114,9 @@ fn Slice.stride(step: Step) -> Slice {
 
 // What `next` picks from the items that this picks.
 pub fn Slice.then(self, next: Slice) -> Slice {
+  claim never panics except ["deep recursion"]
+  claim terminates
+
   // For every length, it picks exactly the positions that the two would pick in turn.
   claim result.is_chain(self, next)
 
@@ -190,6 +197,9 @@ pub fn Slice.pick<T: Copy>(self, items: [T]) -> List<T> {
 // Whether all sufficiently long sequences give the same positions. That's true of the first five
 // items, but not of the last five.
 pub fn Slice.is_independent_of_length(self) -> Bool {
+  claim never panics except ["deep recursion"]
+  claim terminates
+
   // It says so only when no sufficiently long input could change the selection.
   claim if result {
     any from: Whole { @is_settled_from(from.value) }

@@ -23,6 +23,10 @@ pub fn chain(earlier: Cases, step: Integer, later: Cases) -> Cases {
 
   var combined = Cases.empty(), from = copy zero
   loop {
+    decreases (
+      max(earlier.last().from.value() - from.value(), 0),
+      count_left(earlier.last().run.count, later, from.value()),
+    )
     invariant every n: Whole {
       if 0 <= n.value < from.value() {
         is_chain_at(combined.at(n.value), earlier, step, later, n.value)
@@ -39,6 +43,12 @@ pub fn chain(earlier: Cases, step: Integer, later: Cases) -> Cases {
     combined.set_from(from, run)
     from = end else return combined
   }
+}
+
+// How far `count` can still move before it's in the last of the later cases that it will reach.
+spec fn count_left(count: Quotient, later: Cases, length: Int) -> Int {
+  last_from = later.list[later.list.size - 1].from.value()
+  max(if count.trend > 0 { last_from - count.at(length) } else { count.at(length) }, 0)
 }
 
 pub spec fn is_chain_at(
@@ -83,6 +93,13 @@ fn case_from(from: Integer, earlier: Cases, step: Integer, later: Cases) -> (Run
 
   claim every n: Whole {
     if is_within(n.value, from, result.1) { stays_regular(result.0, earlier, step, later, n.value) }
+  }
+
+  // The last of the earlier cases never ends, but its count can pass only so many later ones.
+  spec last = earlier.list[earlier.list.size - 1]
+  claim if result.1 is some(end) and from.value() >= last.from.value() {
+    count_left(last.run.count, later, end.value()) < count_left(last.run.count, later, from.value())
+      or last.run.count.at(end.value()) < 0
   }
 
   outer_index = earlier.find(from)
@@ -133,6 +150,8 @@ fn leaves(count: Quotient, from: Integer, low: Integer, high: Integer?) -> Integ
   claim every n: Whole {
     if is_within(n.value, from, result) { is_within(count.at(n.value), low, high) }
   }
+
+  claim if result is some(end) { not is_within(count.at(end.value()), low, high) }
 
   if count.trend == 0 { return none }
   if count.trend < 0 { return count.offset.sub(low.mul(count.divisor)).add_int(1) }
