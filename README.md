@@ -119,7 +119,8 @@ These are compared with a model that slices real lists, for every small request 
   `has_enough()` find every slice that settles.
 - That `hold_back()` is `:unbounded` only if it has to be, and how near it is to the least possible.
   The proofs would allow any larger number. Sizes up to the largest Int are tested on examples.
-- That `held_count()` is the number of items still alive in a reader, counted as they're dropped.
+- That `held_count()` is the number of items still alive in a reader, counted as they're dropped, and
+  that a long enough input brings it up to `hold_back()`.
 - That the formulas in a slice's text give the positions that it picks.
 
 The number of cases, and the text's exact spelling, are tested on examples.

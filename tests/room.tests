@@ -1,7 +1,9 @@
 // Measures the room that a reader uses by counting the items that it hasn't dropped.
 
 import slices { Reader, Slice }
-import ./model { Request, all_requests, combined, least_held, random_chain, striding_chain }
+import ./model {
+  Request, all_requests, combined, horizon, least_held, random_chain, striding_chain,
+}
 
 port Bin {
   note_dropped()
@@ -56,4 +58,16 @@ test "a small slice's reader keeps as many items as it says, within the hold-bac
 test "a chain's reader keeps as many items as it says, within the hold-back" (seed: u64) {
   check_room(random_chain(seed), 80)
   check_room(striding_chain(seed), 200)
+}
+
+fn check_filled(requests: [Request]) {
+  slice = combined(requests)
+  :at_most(room) = slice.hold_back() else return
+  (calm, period) = horizon(requests)
+  expect room_used(slice, calm + period).max() == room
+}
+
+test "a reader fills all the room that it asks for, if the input is long enough" (seed: u64) {
+  check_filled(random_chain(seed))
+  check_filled(striding_chain(seed))
 }
