@@ -68,11 +68,17 @@ remainders. This is `Slice().drop_first(1).step_by(2).last(3).reversed()`, where
     2 <= n < 6: first n - 1 - n % 2, step -2, count n / 2
     6 <= n: first n - 1 - n % 2, step -2, count 3
 
-Large ends and steps need no more cases than small ones, and resolving a short chain takes about
-100 ns at any length. A request adds a few cases at most, until the chain has one like `[-a:b]`, whose
-count rises and then falls. A chain of those can pick and unpick items twice as often with each
-request, and then its cases double too. So if strangers send the requests, put a limit on
-`case_count()`.
+Large ends and steps need no more cases than small ones, and resolving a short chain takes 100 to
+250 ns at any length. But a long chain can grow in two ways:
+- A request adds a few cases at most, until the chain has one like `[-a:b]`, whose count rises and then
+  falls. A chain of those can pick and unpick items twice as often with each request, and then its
+  cases double too. Twenty requests can make 1.5 million cases.
+- Steps multiply, and each backward one can add a remainder, so a single case grows. 4,000 requests
+  with the largest backward step make only two cases, but take about two minutes to chain.
+
+So if strangers send the requests, limit how many a slice may have, and also check `case_count()` after
+each. With limits of 100 requests and 1,000 cases, the slowest chains that were tried took about a
+second.
 
 ## How much to hold back
 `hold_back()` counts items, so the last three of every thousandth need room for 3. The number is

@@ -247,7 +247,8 @@ pub fn Slice.hold_back(self) -> HoldBack {
   :at_most(most)
 }
 
-// How many ranges of lengths this tells apart. Its size, and the time to chain it, grow with that.
+// How many ranges of lengths this tells apart. Its size, and the time to chain it, grow with that,
+// and also with the number of steps that were chained.
 pub fn Slice.case_count(self) -> Size { @by_length.list.size }
 
 // Shows a line for each case, such as "3 <= n: first n - 3, step 1, count 3".
