@@ -7,7 +7,13 @@
   the selection on in its order and learns the length only when the input ends.
 - Does that have to be the least possible number? It's taken as one that's always enough. The only
   ways that I found to get the least for every chain visit each remainder, and a step of a billion
-  has a billion of them. README.md says when the two differ.
+  has a billion of them. README.md says when the two differ, which can be by any factor: a reader of
+  `[10000000::-10000000]` asks for ten million items and holds them, where 2 would do.
+- SPEC.md says "a few cases", but a chain of requests like `[-a:b]` can double them with each request.
+  Should such a chain be refused, or kept as its steps? Today it's combined whatever that costs, and
+  the caller sets any limit.
+- Should `hold_back()` go by every length, as independence does? Today `:unbounded` does, but a number
+  goes only by the lengths that an Int can hold.
 
 ## Rules that must always hold
 1. However long my data is, a combined slice picks exactly the positions that its steps would pick
@@ -23,5 +29,7 @@
 - A slice that settles only beyond the largest Int is independent, but `settles_at()` is none.
 - A number from `hold_back()` covers the lengths that an Int can hold, so `last(Int.max_value())` needs
   no room. It doesn't count the item that's being pushed, or those that are ready for `next()`.
+- `:unbounded` also counts lengths that are too long for an Int, so
+  `drop_first(Int.max_value()).reversed()` is unbounded, though it picks nothing at any shorter one.
 - `Positions` with fewer than two items have a step of 1, and empty ones begin at 0, so equal
   selections compare equal.

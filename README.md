@@ -87,7 +87,9 @@ always enough, and it's `:unbounded` only if no number would be.
 It's the least that any reader could manage for a single request, unless that steps backward by 2 or
 more, when it may be over by less than one step. It's also the least for about 19 in 20 small random
 chains. The others get a larger number, mostly because the items that could still be picked are
-unevenly spaced, and the reader keeps those in between. `[:1001][::-1000]` gets 1000, where 2 would do.
+unevenly spaced, and the reader keeps those in between. With a large step it can be far larger:
+`[1000::-1000]` gets 1,000 where 2 would do, and `[::-2][::-1000][:1000]` gets 1,998,002 where 2,000
+would.
 
 ## What's proved
 Building a slice from valid steps and counts, and asking whether it's independent, always come to an
@@ -116,8 +118,8 @@ For every input whose length an Int can hold:
 proved.stet also proves the whole loop on a list of Int: it ends, never panics, and gives the
 selection in that room, whether or not it stops at `has_enough()`.
 
-The proofs rely on the claims of std and of Stet's big integers. Generic code is proved for the types
-that this package gives it, which are Int for `pick`, and Int and Text for `Reader`.
+The proofs rely on the claims of std and of Stet's big integers. `pick` and `Reader` are proved here
+for items that are Ints. Other types are left to your program's own `stet prove`.
 
 ## What's only tested
 These are compared with a model that slices real lists, for every small request and for random chains:

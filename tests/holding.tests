@@ -54,6 +54,10 @@ test "the longest input sets the limit" {
   expect Slice().last(most).hold_back() == :at_most(0)
 }
 
+test "a selection that piles up only beyond the largest Int is still unbounded" {
+  expect Slice().drop_first(Int.max_value()).reversed().hold_back() == :unbounded
+}
+
 // Backward steps of 2 or more can leave uneven gaps: after four items, `[4::-3]` may still pick
 // positions 0, 1 and 3.
 test "for one slice it's the least possible, or less than a backward step over" {
