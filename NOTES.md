@@ -1,19 +1,9 @@
 # Notes
 
 ## Open questions
-- SPEC.md doesn't say what an end that's out of range means, or where a backward slice starts. Both
-  follow Python.
-- "How much a one-pass reader must hold back" is taken as a number of items, for a reader that hands
-  the selection on in its order and learns the length only when the input ends.
-- Does that have to be the least possible number? It's taken as one that's always enough. The only
-  ways that I found to get the least for every chain visit each remainder, and a step of a billion
-  has a billion of them. README.md says when the two differ, which can be by any factor: a reader of
-  `[10000000::-10000000]` asks for ten million items and holds them, where 2 would do.
-- SPEC.md says "a few cases", but a chain of requests like `[-a:b]` can double them with each request.
-  Should such a chain be refused, or kept as its steps? Today it's combined whatever that costs, and
-  the caller sets any limit.
-- Should `hold_back()` go by every length, as independence does? Today `:unbounded` does, but a number
-  goes only by the lengths that an Int can hold.
+- A service sends the length along with a page, so a caller may tell a fetch the length before
+  supplying that page, which the fetch may then no longer need. Should it be refused? It's accepted,
+  as the page that `wanted_page()` last named, even if the length left nothing to fetch.
 
 ## Rules that must always hold
 1. However long my data is, a combined slice picks exactly the positions that its steps would pick
@@ -22,14 +12,29 @@
 3. I'm told that a slice is independent of length only when no sufficiently long input could change
    its selection.
 4. If I have room for as many items as I'm told to hold back, one pass gives me the whole selection.
+5. If I supply the pages that I'm asked for, the fetch comes to an end, and gives me exactly what the
+   slice picks from the whole list, in order, whether or whenever I tell it the length.
+6. I'm never asked again for a page that was accepted.
+7. No reply, however wrong, crashes my program, and a refused one changes nothing.
 
 ## Other rules
+- An end that's out of range, and the start of a backward slice, mean what they do in Python.
+- "A few cases" is no limit. Every chain is combined whatever that costs, and the caller sets any limit.
 - Independence is about positions counted from the front, so "the last three" depends on length. A
   slice that picks nothing from some length on is independent.
 - A slice that settles only beyond the largest Int is independent, but `settles_at()` is none.
+- Hold-back is a count of items, for a reader that hands the selection on in its order and learns the
+  length only when the input ends. It's always enough, and needn't be the least.
 - A number from `hold_back()` covers the lengths that an Int can hold, so `last(Int.max_value())` needs
   no room. It doesn't count the item that's being pushed, or those that are ready for `next()`.
 - `:unbounded` also counts lengths that are too long for an Int, so
   `drop_first(Int.max_value()).reversed()` is unbounded, though it picks nothing at any shorter one.
 - `Positions` with fewer than two items have a step of 1, and empty ones begin at 0, so equal
   selections compare equal.
+- A fetched list has at most `Int.max_value()` items. A page that would make it longer is refused as a
+  contradiction, and so is a negative length.
+- A page that could be refused for several reasons gets the first of: done, too long, contradiction.
+- A fetch that's done still accepts a length that agrees with its pages, and refuses one that doesn't.
+- A page that's supplied without a call of `wanted_page()` is taken as the one that it would name.
+- While a fetch looks for the list's end, it holds every item that it gets, and none is ready. Once it
+  knows the selection, it drops those that aren't picked.
