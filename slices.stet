@@ -3,7 +3,7 @@
 
 pub module
 
-part holding, meaning, reader, proofs/chaining, proofs/plan, proofs/reading, proofs/sampling
+part fetch, holding, meaning, reader, proofs/chaining, proofs/plan, proofs/reading, proofs/sampling
 
 import big { Integer }
 import ./core/cases { Cases, Run, case_applies, is_regular_at }
@@ -14,6 +14,7 @@ import ./core/landmarks {
   mark_below, start_stays_on_grid,
 }
 import ./core/numbers { Whole, is_multiple, one }
+import ./core/pages as paging { Pages }
 import ./core/positions
 import ./core/queues { Queues, items_of, too_many_items }
 import ./core/quotient { Quotient }
@@ -21,13 +22,16 @@ import ./core/settling
 import ./core/spread {
   Spread, covered_is_picked, covers, includes, inclusion_carries, lies_on, widened,
 }
+import ./core/stock { Stock }
 import ./core/stride
 import ./core/window
 
 pub type Distance = window.Distance
 pub type End = window.End
 pub type Length = positions.Length
+pub type PageSize = paging.PageSize
 pub type Positions = positions.Positions
+pub type Refusal = paging.Refusal
 pub type Step = positions.Step
 
 // `:unbounded` means that the longer the input is, the more items any reader has to keep.

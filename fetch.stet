@@ -1,0 +1,55 @@
+// Applies a slice to a list that comes in pages, and asks for few of them.
+
+part of slices
+
+// Ask `wanted_page` what to get, give it that page's items with `supply`, and take what's ready
+// with `next`. Page p begins at position p times the page size.
+pub unique type Fetch<T: Owned> {
+  slice: Slice,
+  pages: Pages,
+  // The page that the caller is getting. A length that's told meanwhile can change which page is
+  // needed, but not which one the reply belongs to.
+  asked: Length? = none,
+  stock: Stock<T>,
+}
+
+pub fn Fetch.new(slice: Slice, page_size: PageSize) -> Fetch<T> {
+  Fetch { slice, pages: Pages.new(page_size), stock: Stock<T>.new() }
+}
+
+// Returns the number of the page to supply next, or none if the fetch is done.
+pub fn Fetch.wanted_page(edit self) -> Length? {
+  @asked = @needed_page()
+  @asked
+}
+
+// Takes the items of the page that `wanted_page` last named. If they're refused, they're dropped
+// and nothing else changes.
+pub fn Fetch.supply(edit self, take items: List<T>) fails Refusal {
+  page = @asked else @needed_page() else fail :done
+  @pages.accept_page(page, items.size)
+  @asked = none
+  @stock.add(page * @pages.size, items)
+  release_known(edit @stock, @slice, @pages)
+}
+
+// Takes the length of the whole list, at any time. If it's refused, nothing changes.
+pub fn Fetch.tell_length(edit self, length: Int) fails Refusal {
+  @pages.accept_length(length)
+  release_known(edit @stock, @slice, @pages)
+}
+
+// Returns the selection's next item, or none if that has to wait for a page, or there are no more.
+pub fn Fetch.next(edit self) -> T? { @stock.take_ready() }
+
+// How many items it has, apart from those that are ready.
+pub fn Fetch.held_count(self) -> Size { @stock.held.size }
+
+fn Fetch.needed_page(self) -> Length? {
+  picked = @stock.picked else return @pages.probe()
+  (try picked.get(@stock.released)) / @pages.size
+}
+
+fn release_known<T: Owned>(edit stock: Stock<T>, slice: Slice, pages: Pages) {
+  if pages.shortest == pages.longest { stock.select(slice.resolve(pages.longest)) }
+}

@@ -1,0 +1,34 @@
+// A paged list whose items equal their positions, and a caller who fetches from it.
+
+import slices { Fetch, Length, PageSize, Slice }
+
+pub data Service { length: Length, page_size: PageSize = 10 }
+
+pub fn Service.page(self, number: Length) -> List<Int> {
+  first = number * @page_size
+  List.filled_by((@length - first).clamp(0, @page_size), offset => first + offset)
+}
+
+pub data Outcome { pages: List<Int> = [], items: List<Int> = [], most_held: Size = 0 }
+
+// Runs a whole fetch. It tells the length once `tells_after` pages have been supplied.
+pub fn Service.fetch(self, slice: Slice, tells_after: Int? = none) -> Outcome {
+  var fetch = Fetch<Int>.new(slice, @page_size), outcome = Outcome {}
+  loop {
+    if tells_after == outcome.pages.size { fetch.tell_length(@length) }
+    outcome.items += take_ready(edit fetch)
+    page = fetch.wanted_page() else break
+    fetch.supply(@page(page))
+    outcome.pages.push(page)
+    outcome.most_held = max(outcome.most_held, fetch.held_count())
+  }
+
+  expect fetch.held_count() == 0
+  outcome
+}
+
+pub fn take_ready(edit fetch: Fetch<Int>) -> List<Int> {
+  var items = List<Int>()
+  while fetch.next() is some(item) { items.push(item) }
+  items
+}
