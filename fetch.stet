@@ -14,7 +14,12 @@ pub unique type Fetch<T: Owned> {
 }
 
 pub fn Fetch.new(slice: Slice, page_size: PageSize) -> Fetch<T> {
-  Fetch { slice, pages: Pages.new(page_size), stock: Stock<T>.new() }
+  pages = Pages.new(page_size)
+  var stock = Stock<T>.new()
+
+  // With no hold-back, a shorter list only cuts the selection short, so there's no need to search.
+  if slice.hold_back() == :at_most(0) { stock.select(slice.resolve(pages.longest)) }
+  Fetch { slice, pages, stock }
 }
 
 // Returns the number of the page to supply next, or none if the fetch is done.
@@ -51,5 +56,7 @@ fn Fetch.needed_page(self) -> Length? {
 }
 
 fn release_known<T: Owned>(edit stock: Stock<T>, slice: Slice, pages: Pages) {
-  if pages.shortest == pages.longest { stock.select(slice.resolve(pages.longest)) }
+  if stock.picked is not none or pages.shortest == pages.longest {
+    stock.select(slice.resolve(pages.longest))
+  }
 }

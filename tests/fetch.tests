@@ -1,5 +1,5 @@
 import slices { Fetch, Slice }
-import ./service { Service, take_ready }
+import ./service { Outcome, Service, take_ready }
 
 fn numbers(from: Int, end: Int) -> List<Int> { List.filled_by(end - from, offset => from + offset) }
 
@@ -14,6 +14,21 @@ test "told the length at the start, each page's picked items are ready at once" 
   }
 
   expect fetch.wanted_page() is none
+}
+
+test "with no hold-back it skips pages, and stops at the first short one" {
+  short = Service { length: 72 }.fetch(Slice(step: 25))
+  expect short == Outcome { pages: [0, 2, 5, 7], items: [0, 25, 50] }
+
+  full = Service { length: 80 }.fetch(Slice(step: 25))
+  expect full == Outcome { pages: [0, 2, 5, 7, 10], items: [0, 25, 50, 75] }
+}
+
+test "with no hold-back it stops after the last page that it picks from" {
+  service = Service { length: 1_000_000, page_size: 100 }
+  expect service.fetch(Slice().drop_first(500_000).first(10))
+    == Outcome { pages: [5000], items: numbers(500_000, 500_010) }
+  expect service.fetch(Slice().first(0)) == Outcome {}
 }
 
 test "the last three of a million take few pages" {
