@@ -6,6 +6,7 @@ part of slices
 // with `next`. Page p begins at position p times the page size.
 pub unique type Fetch<T: Owned> {
   slice: Slice,
+  settles_at: Length?,
   pages: Pages,
   // The page that the caller is getting. A length that's told meanwhile can change which page is
   // needed, but not which one the reply belongs to.
@@ -19,7 +20,7 @@ pub fn Fetch.new(slice: Slice, page_size: PageSize) -> Fetch<T> {
 
   // With no hold-back, a shorter list only cuts the selection short, so there's no need to search.
   if slice.hold_back() == :at_most(0) { stock.select(slice.resolve(pages.longest)) }
-  Fetch { slice, pages, stock }
+  Fetch { slice, settles_at: slice.settles_at(), pages, stock }
 }
 
 // Returns the number of the page to supply next, or none if the fetch is done.
@@ -35,13 +36,13 @@ pub fn Fetch.supply(edit self, take items: List<T>) fails Refusal {
   @pages.accept_page(page, items.size)
   @asked = none
   @stock.add(page * @pages.size, items)
-  release_known(edit @stock, @slice, @pages)
+  release_known(edit @stock, @slice, @settles_at, @pages)
 }
 
 // Takes the length of the whole list, at any time. If it's refused, nothing changes.
 pub fn Fetch.tell_length(edit self, length: Int) fails Refusal {
   @pages.accept_length(length)
-  release_known(edit @stock, @slice, @pages)
+  release_known(edit @stock, @slice, @settles_at, @pages)
 }
 
 // Returns the selection's next item, or none if that has to wait for a page, or there are no more.
@@ -51,12 +52,21 @@ pub fn Fetch.next(edit self) -> T? { @stock.take_ready() }
 pub fn Fetch.held_count(self) -> Size { @stock.held.size }
 
 fn Fetch.needed_page(self) -> Length? {
-  picked = @stock.picked else return @pages.probe()
-  (try picked.get(@stock.released)) / @pages.size
+  if @stock.picked is some(picked) { return (try picked.get(@stock.released)) / @pages.size }
+
+  // One page shows whether the list reaches the length at which the slice settles. If it doesn't,
+  // that page also keeps the search below that length.
+  if @settles_at is some(length) and @pages.shortest < length <= @pages.longest {
+    return (length - 1) / @pages.size
+  }
+
+  @pages.probe()
 }
 
-fn release_known<T: Owned>(edit stock: Stock<T>, slice: Slice, pages: Pages) {
-  if stock.picked is not none or pages.shortest == pages.longest {
+// Releases what it can of the selection, if enough is known of the length to tell what's picked.
+fn release_known<T: Owned>(edit stock: Stock<T>, slice: Slice, settles_at: Length?, pages: Pages) {
+  has_settled = settles_at is some(length) and length <= pages.shortest
+  if stock.picked is not none or has_settled or pages.shortest == pages.longest {
     stock.select(slice.resolve(pages.longest))
   }
 }

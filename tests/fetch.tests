@@ -31,6 +31,15 @@ test "with no hold-back it stops after the last page that it picks from" {
   expect service.fetch(Slice().first(0)) == Outcome {}
 }
 
+test "a slice that settles asks for no page past that length" {
+  slice = Slice().first(25).reversed()
+  long = Service { length: 1000 }.fetch(slice)
+  expect long.pages.sorted() == [0, 1, 2] and long.items == numbers(0, 25).reversed()
+
+  short = Service { length: 12 }.fetch(slice)
+  expect short.pages.all(page => page <= 2) and short.items == numbers(0, 12).reversed()
+}
+
 test "the last three of a million take few pages" {
   outcome = Service { length: 1_000_000, page_size: 100 }.fetch(Slice().last(3))
   expect outcome.items == [999_997, 999_998, 999_999] and outcome.pages.size <= 31
