@@ -1,9 +1,10 @@
-// Measures the room that a reader uses by counting the items that it hasn't dropped.
+// Measures the room that a reader or a fetch uses by counting the items that it hasn't dropped.
 
-import slices { Reader, Slice }
+import slices { Fetch, Reader, Slice }
 import ./model {
   Request, all_requests, combined, horizon, least_held, random_chain, striding_chain,
 }
+import ./service { Service }
 
 port Bin {
   note_dropped()
@@ -70,4 +71,21 @@ fn check_filled(requests: [Request]) {
 test "a reader fills all the room that it asks for, if the input is long enough" (seed: u64) {
   check_filled(random_chain(seed))
   check_filled(striding_chain(seed))
+}
+
+test "a fetch keeps as many items as it says, even if they can't be copied" (
+  seed: u64,
+  length: u8,
+) {
+  service = Service { length, page_size: each(1, 4) }
+  var fetch = Fetch<Item>.new(combined(random_chain(seed)), service.page_size), supplied = 0
+  while fetch.wanted_page() is some(page) {
+    positions = service.page(page)
+    fetch.supply(positions.map(position => Item { position }))
+    supplied += positions.size
+    while fetch.next() is not none {}
+    expect fetch.held_count() == supplied - Bin.dropped
+  }
+
+  expect Bin.dropped == supplied
 }
