@@ -17,23 +17,77 @@ pub Refusal is Shown {
   }
 }
 
+// How many items a list of this length has on a page.
+pub spec fn count_on_page(page: Int, page_size: Int, length: Int) -> Int {
+  max(0, min(length - page * page_size, page_size))
+}
+
 // The accepted replies are those of a list of any length in `shortest..=longest`, and of no other.
 pub type Pages {
   pub readonly size: PageSize,
   pub readonly shortest: Length = 0,
   pub readonly longest: Length = Int.max_value(),
+  pub readonly accepted: ProofOnly<SpecSet<Int>> = proof_only(SpecSet<Int>()),
+}
+  claim @shortest <= @longest
+  claim every position in @shortest..@longest { not @accepted.has(position / @size) }
+
+pub spec fn Pages.allows(self, length: Int) -> Bool { @shortest <= length <= @longest }
+
+// An accepted page had an item at this position.
+pub spec fn Pages.had_item(self, position: Int) -> Bool {
+  0 <= position < @shortest and @accepted.has(position / @size)
 }
 
 pub fn Pages.new(size: PageSize) -> Pages { Pages { size } }
 
 // Takes in that a page has `count` items.
 pub fn Pages.accept_page(edit self, page: Length, count: Size) fails Refusal {
+  claim if count > @size {
+    fails :too_long
+  } else if any length in old @shortest..=old @longest {
+    count_on_page(page, @size, length) == count
+  } {
+    succeeds
+  } else {
+    fails :contradiction
+  }
+
+  claim if fails { identical(self, old self) }
+  claim @size == old @size and old @shortest <= @shortest and @longest <= old @longest
+  claim if succeeds { identical(@accepted, (old @accepted).with_key(page)) }
+  claim if succeeds and count > 0 { page * @size + count <= @shortest }
+  claim if succeeds {
+    every length: Int {
+      @allows(length) == ((old self).allows(length) and count_on_page(page, @size, length) == count)
+    }
+  }
+
+  claim if succeeds {
+    every position: Int {
+      @had_item(position) == ((old self).had_item(position) or 0 <= position - page * @size < count)
+    }
+  }
+
   if count > @size { fail :too_long }
   end = i128(page) * @size + count
   @narrow(if count > 0 { end } else { 0 }, if count < @size { end } else { @longest })
+  prove count_on_page(page, @size, @shortest) == count
+  @accepted = proof_only(@accepted.with_key(page))
 }
 
-pub fn Pages.accept_length(edit self, length: Int) fails Refusal { @narrow(length, length) }
+pub fn Pages.accept_length(edit self, length: Int) fails Refusal {
+  claim if (old self).allows(length) {
+    succeeds and @shortest == length and @longest == length
+  } else {
+    fails :contradiction and identical(self, old self)
+  }
+
+  claim @size == old @size and identical(@accepted, old @accepted)
+  claim every position: Int { @had_item(position) == (old self).had_item(position) }
+
+  @narrow(length, length)
+}
 
 fn Pages.narrow(edit self, from: i128, until: i128) fails Refusal {
   (shortest, longest) = (max(from, @shortest), min(until, @longest))
@@ -45,6 +99,13 @@ fn Pages.narrow(edit self, from: i128, until: i128) fails Refusal {
 // Returns the next page to try in a search for the end. It goes twice as far each time, until that
 // would pass the middle of the pages that are in doubt, and from then on it halves those.
 pub fn Pages.probe(self) -> Length {
+  proved require @shortest < @longest
+  claim not @accepted.has(result) and result * @size < @longest
+
   (first, last) = (@shortest / @size, (@longest - 1) / @size)
-  first + min(first, (last - first) / 2)
+  page = first + min(first, (last - first) / 2)
+  spec doubtful = max(page * @size, @shortest)
+  prove doubtful < @longest and doubtful / @size == page
+
+  page
 }
