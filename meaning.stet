@@ -60,3 +60,21 @@ pub spec fn Slice.picks_alike(self, length: Int, other_length: Int) -> Bool {
     @position_at(length, index) == @position_at(other_length, index)
   }
 }
+
+// Over these lengths, whether an item is picked doesn't depend on how many come after it.
+pub spec fn Slice.is_foreseeable(self, from: Int, until: Int) -> Bool {
+  opaque
+
+  every longer in from..=until {
+    every length in from..=longer { @is_cut_short(length, longer) }
+  }
+}
+
+// The selection at `length` is the one at `longer`, less a tail that would be out of bounds.
+pub spec fn Slice.is_cut_short(self, length: Int, longer: Int) -> Bool {
+  @count_at(length) <= @count_at(longer)
+    and (@count_at(length) == 0 or @position_at(length, 0) == @position_at(longer, 0))
+    and every index in @count_at(length)..@count_at(longer) {
+      @position_at(longer, index) >= length
+    }
+}

@@ -3,7 +3,15 @@
 
 pub module
 
-part fetch, holding, meaning, reader, proofs/chaining, proofs/plan, proofs/reading, proofs/sampling
+part fetch
+part holding
+part meaning
+part reader
+part proofs/chaining
+part proofs/foresight
+part proofs/plan
+part proofs/reading
+part proofs/sampling
 
 import big { Integer }
 import ./core/cases { Cases, Run, case_applies, is_regular_at }
@@ -242,12 +250,18 @@ pub fn Slice.hold_back(self) -> HoldBack {
     every stage in @stages() { stage.most_held() <= room }
   }
 
+  claim if result is :at_most(0) { @is_foreseeable(0, Int.max_value()) }
+
   // A selection that grows for good piles up, unless it's known from the start how it begins.
   run = @by_length.last().run
   if run.count.trend > 0 and not run.first.terms.is_empty() { return :unbounded }
 
   var most = 0
   for stage in @stages() { most = max(most, stage.most_held()) }
+  prove if most == 0 { @is_foreseeable(0, longest_input) } by {
+    no_room_means_foreseeable(self, @stages())
+  }
+
   :at_most(most)
 }
 
