@@ -13,18 +13,73 @@ pub unique type Fetch<T: Owned> {
   asked: Length? = none,
   stock: Stock<T>,
 }
+  claim if @slice.settles_at() returns settled { @settles_at == settled }
+  claim if @settles_at is some(length) { @slice.is_settled_from(length) }
+  claim if @asked is some(page) {
+    not @pages.accepted.has(page) and page * @pages.size < longest_input
+  }
+  claim has_supplied_items(@stock, @pages) and @stock.is_caught_up()
+  claim if @stock.picked is some(picked) {
+    is_foreseen(picked, @slice, @pages)
+  } else {
+    not is_decided(@settles_at, @pages)
+  }
+
+pub spec fn Fetch.applied_slice(self) -> Slice { @slice }
+pub spec fn Fetch.page_size(self) -> Int { @pages.size }
+pub spec fn Fetch.accepted_pages(self) -> SpecSet<Int> { @pages.accepted }
+
+// A list of this length could have given all the replies that were accepted.
+pub spec fn Fetch.allows(self, length: Int) -> Bool { @pages.allows(length) }
+
+// The items of the accepted pages, by position.
+pub spec fn Fetch.supplied(self) -> SpecMap<Int, T> { @stock.input }
+
+// How many items `next` has returned.
+pub spec fn Fetch.handed_count(self) -> Int { @stock.taken() }
+
+// Since `earlier`, it has accepted no page.
+pub spec fn Fetch.has_pages_of(self, earlier: Fetch<T>) -> Bool {
+  @slice == earlier.slice
+    and @page_size() == earlier.page_size()
+    and identical(@accepted_pages(), earlier.accepted_pages())
+    and identical(@supplied(), earlier.supplied())
+}
 
 pub fn Fetch.new(slice: Slice, page_size: PageSize) -> Fetch<T> {
+  claim never panics except ["deep recursion"]
+  claim terminates
+  claim result.slice == slice and result.page_size() == page_size and result.handed_count() == 0
+  claim result.accepted_pages().is_empty() and result.supplied().is_empty()
+  claim every length: Length { result.allows(length) }
+
   pages = Pages.new(page_size)
+  settles_at = slice.settles_at()
   var stock = Stock<T>.new()
 
   // With no hold-back, a shorter list only cuts the selection short, so there's no need to search.
-  if slice.hold_back() == :at_most(0) { stock.select(slice.resolve(pages.longest)) }
-  Fetch { slice, settles_at: slice.settles_at(), pages, stock }
+  if slice.hold_back() is :at_most(0) or is_decided(settles_at, pages) {
+    proof decided_is_foreseeable(slice, settles_at, pages)
+    stock.select(slice.resolve(pages.longest))
+  }
+
+  Fetch { slice, settles_at, pages, stock }
 }
 
 // Returns the number of the page to supply next, or none if the fetch is done.
 pub fn Fetch.wanted_page(edit self) -> Length? {
+  claim never panics
+  claim identical(self, Fetch { ..old self, asked: result }) and @awaited_page() == result
+
+  // A page that was accepted is never asked for again.
+  claim if result is some(page) { not @accepted_pages().has(page) }
+
+  // Nor is one that begins too far on for an Int, or for the slice to depend on it.
+  claim if result is some(page) { page * @page_size() < Int.max_value() }
+  claim if result is some(page) and @slice.settles_at() returns some(settled) {
+    page * @page_size() < settled
+  }
+
   @asked = @needed_page()
   @asked
 }
@@ -32,26 +87,111 @@ pub fn Fetch.wanted_page(edit self) -> Length? {
 // Takes the items of the page that `wanted_page` last named. If they're refused, they're dropped
 // and nothing else changes.
 pub fn Fetch.supply(edit self, take items: List<T>) fails Refusal {
-  page = @asked else @needed_page() else fail :done
+  claim never panics except ["deep recursion"]
+  claim terminates
+  claim match (old self).awaited_page() {
+    none => fails :done
+    some(_) if (old items).size > @page_size() => fails :too_long
+    some(page) if not (old @pages).could_have(page, (old items).size) => fails :contradiction
+    some(page) => succeeds and @has_taken_page(old self, page, old items)
+  }
+
+  claim if fails { identical(self, old self) }
+
+  page = @awaited_page() else fail :done
+  spec before = @pages
   @pages.accept_page(page, items.size)
   @asked = none
   @stock.add(page * @pages.size, items)
+  proof narrowing_cuts_short(@stock, @slice, before, @pages)
   release_known(edit @stock, @slice, @settles_at, @pages)
+}
+
+// Since `earlier`, all that has happened is that this page was accepted.
+pub spec fn Fetch.has_taken_page(self, earlier: Fetch<T>, page: Length, items: [T]) -> Bool {
+  size = earlier.page_size()
+  @slice == earlier.slice
+    and @page_size() == size
+    and @handed_count() == earlier.handed_count()
+    and identical(@accepted_pages(), earlier.accepted_pages().with_key(page))
+    and (every length: Int {
+      @allows(length)
+        == (earlier.allows(length) and count_on_page(page, size, length) == items.size)
+    })
+    and every position: Int {
+      identical(
+        @supplied().get(position),
+        items.get(position - page * size) else earlier.supplied().get(position),
+      )
+    }
 }
 
 // Takes the length of the whole list, at any time. If it's refused, nothing changes.
 pub fn Fetch.tell_length(edit self, length: Int) fails Refusal {
+  claim never panics except ["deep recursion"]
+  claim terminates
+  claim if (old self).allows(length) {
+    succeeds and every other: Int { @allows(other) == (other == length) }
+  } else {
+    fails :contradiction and identical(self, old self)
+  }
+
+  claim @has_pages_of(old self) and @handed_count() == (old self).handed_count()
+  claim @asked == old @asked
+
+  spec before = @pages
   @pages.accept_length(length)
+  proof narrowing_cuts_short(@stock, @slice, before, @pages)
   release_known(edit @stock, @slice, @settles_at, @pages)
 }
 
 // Returns the selection's next item, or none if that has to wait for a page, or there are no more.
-pub fn Fetch.next(edit self) -> T? { @stock.take_ready() }
+pub fn Fetch.next(edit self) -> T? {
+  spec index = (old self).handed_count()
+
+  claim never panics
+  claim @has_pages_of(old self) and identical(@pages, old @pages) and @asked == old @asked
+  claim @awaited_page() == (old self).awaited_page()
+  claim @handed_count() == if result is none { index } else { index + 1 }
+
+  // Whichever length the list turns out to have, this is its selection's next item. A fetch that's
+  // done returns none only after the last of those.
+  claim every length: Length {
+    if @allows(length) and result is not none {
+      index < @slice.count_at(length)
+        and 0 <= @slice.position_at(length, index) < length
+        and identical(result, @supplied().get(@slice.position_at(length, index)))
+    }
+  } by {
+    released_is_certain(@stock, @slice, @pages, length)
+  }
+
+  claim every length: Length {
+    if @allows(length) and result is none and @awaited_page() is none {
+      index == @slice.count_at(length)
+    }
+  } by {
+    released_is_certain(@stock, @slice, @pages, length)
+  }
+
+  @stock.take_ready()
+}
 
 // How many items it has, apart from those that are ready.
 pub fn Fetch.held_count(self) -> Size { @stock.held.size }
 
+// The page that `supply` would take its items to be.
+fn Fetch.awaited_page(self) -> Length? { @asked else @needed_page() }
+
 fn Fetch.needed_page(self) -> Length? {
+  claim never panics
+  claim if result is some(page) {
+    not @pages.accepted.has(page) and page * @pages.size < @pages.longest
+  }
+
+  claim if result is some(page) and @settles_at is some(length) { page * @pages.size < length }
+
+  proof picks_below_settling(@slice, @settles_at, @pages.longest, @stock.released)
   if @stock.picked is some(picked) { return (try picked.get(@stock.released)) / @pages.size }
 
   // One page shows whether the list reaches the length at which the slice settles. If it doesn't,
@@ -63,10 +203,25 @@ fn Fetch.needed_page(self) -> Length? {
   @pages.probe()
 }
 
+// Whether all the lengths that the list may have are known to give the same selection.
+fn is_decided(settles_at: Length?, pages: Pages) -> Bool {
+  pages.shortest == pages.longest or (settles_at is some(length) and length <= pages.shortest)
+}
+
 // Releases what it can of the selection, if enough is known of the length to tell what's picked.
 fn release_known<T: Owned>(edit stock: Stock<T>, slice: Slice, settles_at: Length?, pages: Pages) {
-  has_settled = settles_at is some(length) and length <= pages.shortest
-  if stock.picked is not none or has_settled or pages.shortest == pages.longest {
+  proved require if settles_at is some(length) { slice.is_settled_from(length) }
+  proved require only_loses_its_tail(stock, slice, pages)
+  claim identical(stock.input, old stock.input) and stock.taken() == (old stock).taken()
+  claim stock.is_caught_up()
+  claim if stock.picked is some(picked) {
+    is_foreseen(picked, slice, pages)
+  } else {
+    not is_decided(settles_at, pages)
+  }
+
+  proof decided_is_foreseeable(slice, settles_at, pages)
+  if stock.picked is not none or is_decided(settles_at, pages) {
     stock.select(slice.resolve(pages.longest))
   }
 }

@@ -3,15 +3,9 @@
 
 pub module
 
-part fetch
-part holding
-part meaning
-part reader
-part proofs/chaining
-part proofs/foresight
-part proofs/plan
-part proofs/reading
-part proofs/sampling
+part fetch, holding, meaning, reader
+part proofs/chaining, proofs/fetching, proofs/foresight
+part proofs/plan, proofs/reading, proofs/sampling
 
 import big { Integer }
 import ./core/cases { Cases, Run, case_applies, is_regular_at }
@@ -22,7 +16,7 @@ import ./core/landmarks {
   mark_below, start_stays_on_grid,
 }
 import ./core/numbers { Whole, is_multiple, one }
-import ./core/pages as paging { Pages }
+import ./core/pages as paging { Pages, count_on_page }
 import ./core/positions
 import ./core/queues { Queues, items_of, too_many_items }
 import ./core/quotient { Quotient }

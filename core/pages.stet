@@ -34,6 +34,11 @@ pub type Pages {
 
 pub spec fn Pages.allows(self, length: Int) -> Bool { @shortest <= length <= @longest }
 
+// Some list that fits the accepted replies has this many items on the page.
+pub spec fn Pages.could_have(self, page: Int, count: Int) -> Bool {
+  any length in @shortest..=@longest { count_on_page(page, @size, length) == count }
+}
+
 // An accepted page had an item at this position.
 pub spec fn Pages.had_item(self, position: Int) -> Bool {
   0 <= position < @shortest and @accepted.has(position / @size)
@@ -45,9 +50,7 @@ pub fn Pages.new(size: PageSize) -> Pages { Pages { size } }
 pub fn Pages.accept_page(edit self, page: Length, count: Size) fails Refusal {
   claim if count > @size {
     fails :too_long
-  } else if any length in old @shortest..=old @longest {
-    count_on_page(page, @size, length) == count
-  } {
+  } else if (old self).could_have(page, count) {
     succeeds
   } else {
     fails :contradiction
