@@ -38,6 +38,9 @@ pub spec fn Fetch.supplied(self) -> SpecMap<Int, T> { @stock.input }
 // How many items `next` has returned.
 pub spec fn Fetch.handed_count(self) -> Int { @stock.taken() }
 
+// The page that `supply` would take its items to be, or none if the fetch is done.
+pub spec fn Fetch.awaited_page(self) -> Length? { @asked else @needed_page() }
+
 // Since `earlier`, it has accepted no page.
 pub spec fn Fetch.has_pages_of(self, earlier: Fetch<T>) -> Bool {
   @slice == earlier.slice
@@ -98,7 +101,7 @@ pub fn Fetch.supply(edit self, take items: List<T>) fails Refusal {
 
   claim if fails { identical(self, old self) }
 
-  page = @awaited_page() else fail :done
+  page = @asked else @needed_page() else fail :done
   spec before = @pages
   @pages.accept_page(page, items.size)
   @asked = none
@@ -179,9 +182,6 @@ pub fn Fetch.next(edit self) -> T? {
 
 // How many items it has, apart from those that are ready.
 pub fn Fetch.held_count(self) -> Size { @stock.held.size }
-
-// The page that `supply` would take its items to be.
-fn Fetch.awaited_page(self) -> Length? { @asked else @needed_page() }
 
 fn Fetch.needed_page(self) -> Length? {
   claim never panics

@@ -1,7 +1,7 @@
 // Laws about several calls, stated on real lists. This file is only here for its proofs.
 
 import ./core/numbers { Whole }
-import ./slices { Length, Reader, Slice, Step }
+import ./slices { Fetch, Length, PageSize, Reader, Slice, Step }
 
 // Combining any number of slices and picking once gives what picking with each in turn does.
 pub fn combined_and_in_turn(steps: [Slice], items: [Int]) -> (List<Int>, List<Int>) {
@@ -56,6 +56,68 @@ pub fn read_in_one_pass(slice: Slice, items: [Int], stops_early: Bool) -> (List<
   }
 
   (output + reader.finish(), most_held)
+}
+
+// A fetch that's given the pages that it asks for comes to an end, refuses nothing, and gives the
+// whole selection. The length is told before asking in the rounds `told_before`, and between asking
+// and supplying in the rounds `told_between`. Returns the output, and the pages that were asked
+// for.
+pub fn fetch_in_pages(
+  slice: Slice,
+  items: [Int],
+  page_size: PageSize,
+  told_before: [Int],
+  told_between: [Int],
+) -> (List<Int>, List<Int>) {
+  claim never panics except ["deep recursion"]
+  claim terminates
+  claim succeeds and slice.selects(result.0, items) and result.1.all_distinct(page => page)
+
+  var fetch = Fetch<Int>.new(slice, page_size), output = List<Int>(), asked = List<Int>()
+  loop {
+    decreases Int.max_value() - asked.size
+    invariant is_fetching(fetch, slice, items, page_size) and has_given(fetch, output, items)
+    invariant asked.all_distinct(page => page) and every page in asked {
+      0 <= page < Int.max_value() and fetch.accepted_pages().has(page)
+    }
+
+    if told_before.has(asked.size) { fetch.tell_length(items.size) }
+    wanted = fetch.wanted_page()
+    spec accepted = fetch.accepted_pages()
+    while fetch.next() is some(ready) {
+      decreases items.size - output.size
+      invariant is_fetching(fetch, slice, items, page_size) and has_given(fetch, output, items)
+      invariant fetch.awaited_page() == wanted and identical(fetch.accepted_pages(), accepted)
+
+      output.push(ready)
+    }
+
+    page = wanted else return (output, asked)
+    if told_between.has(asked.size) { fetch.tell_length(items.size) }
+    rest = items[min(page * page_size, items.size)..]
+    fetch.supply(rest.first_items(page_size))
+    asked.push(page)
+
+    // It ends because it runs out of pages, and not because a list can't grow any longer.
+    proof pigeonhole_in_range(asked, number => number, 0, Int.max_value())
+  }
+}
+
+// All that the fetch has accepted is true of `items`.
+spec fn is_fetching(fetch: Fetch<Int>, slice: Slice, items: [Int], page_size: Int) -> Bool {
+  fetch.applied_slice() == slice
+    and fetch.page_size() == page_size
+    and fetch.allows(items.size)
+    and every position: Int {
+      not fetch.supplied().has(position) or fetch.supplied().get(position) == items.get(position)
+    }
+}
+
+// `output` is all that it has handed on, and is how the selection begins.
+spec fn has_given(fetch: Fetch<Int>, output: [Int], items: [Int]) -> Bool {
+  output.size == fetch.handed_count() and every index in 0..output.size {
+    output.get(index) == items.get(fetch.applied_slice().position_at(items.size, index))
+  }
 }
 
 // Past the length at which it settles, a slice always resolves to the same positions.
