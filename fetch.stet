@@ -38,8 +38,16 @@ pub spec fn Fetch.supplied(self) -> SpecMap<Int, T> { @stock.input }
 // How many items `next` has returned.
 pub spec fn Fetch.handed_count(self) -> Int { @stock.taken() }
 
+// It can't yet tell what's picked, and so is looking for the list's end.
+pub spec fn Fetch.is_searching(self) -> Bool { @stock.picked is none }
+
 // The page that `supply` would take its items to be, or none if the fetch is done.
 pub spec fn Fetch.awaited_page(self) -> Length? { @asked else @needed_page() }
+
+// It holds nothing, and isn't waiting for any page but that of the selection's next item.
+pub spec fn Fetch.is_direct(self) -> Bool {
+  not @is_searching() and @held_count() == 0 and @awaited_page() == @needed_page()
+}
 
 // Since `earlier`, it has accepted no page.
 pub spec fn Fetch.has_pages_of(self, earlier: Fetch<T>) -> Bool {
@@ -55,6 +63,8 @@ pub fn Fetch.new(slice: Slice, page_size: PageSize) -> Fetch<T> {
   claim result.slice == slice and result.page_size() == page_size and result.handed_count() == 0
   claim result.accepted_pages().is_empty() and result.supplied().is_empty()
   claim every length: Length { result.allows(length) }
+  claim result.held_count() == 0 and result.asked is none
+  claim if slice.hold_back() is :at_most(0) { not result.is_searching() }
 
   pages = Pages.new(page_size)
   settles_at = slice.settles_at()
@@ -72,7 +82,7 @@ pub fn Fetch.new(slice: Slice, page_size: PageSize) -> Fetch<T> {
 // Returns the number of the page to supply next, or none if the fetch is done.
 pub fn Fetch.wanted_page(edit self) -> Length? {
   claim never panics
-  claim identical(self, Fetch { ..old self, asked: result }) and @awaited_page() == result
+  claim identical(self, Fetch { ..old self, asked: result }) and result == @needed_page()
 
   // A page that was accepted is never asked for again.
   claim if result is some(page) { not @accepted_pages().has(page) }
@@ -81,6 +91,13 @@ pub fn Fetch.wanted_page(edit self) -> Length? {
   claim if result is some(page) { page * @page_size() < Int.max_value() }
   claim if result is some(page) and @slice.settles_at() returns some(settled) {
     page * @page_size() < settled
+  }
+
+  // Unless it's searching, it asks for the first item that it lacks of the longest possible list's
+  // selection.
+  claim if result is some(page) and not @is_searching() {
+    (length, index) = (@pages.longest, @stock.released)
+    index < @slice.count_at(length) and page == @slice.position_at(length, index) / @page_size()
   }
 
   @asked = @needed_page()
@@ -101,6 +118,10 @@ pub fn Fetch.supply(edit self, take items: List<T>) fails Refusal {
 
   claim if fails { identical(self, old self) }
 
+  // Only a search leaves items held. Any other page's picked items are ready at once.
+  claim (old self).is_searching() or not @is_searching()
+  claim if (old self).is_direct() { @is_direct() }
+
   page = @asked else @needed_page() else fail :done
   spec before = @pages
   @pages.accept_page(page, items.size)
@@ -108,6 +129,9 @@ pub fn Fetch.supply(edit self, take items: List<T>) fails Refusal {
   @stock.add(page * @pages.size, items)
   proof narrowing_cuts_short(@stock, @slice, before, @pages)
   release_known(edit @stock, @slice, @settles_at, @pages)
+  prove if (old self).is_direct() { @stock.held.size == 0 } by {
+    needed_page_leaves_nothing(old @stock, @stock, @pages, page)
+  }
 }
 
 // Since `earlier`, all that has happened is that this page was accepted.
@@ -141,6 +165,8 @@ pub fn Fetch.tell_length(edit self, length: Int) fails Refusal {
 
   claim @has_pages_of(old self) and @handed_count() == (old self).handed_count()
   claim @asked == old @asked
+  claim if succeeds { not @is_searching() }
+  claim if (old self).held_count() == 0 { @held_count() == 0 }
 
   spec before = @pages
   @pages.accept_length(length)
@@ -213,7 +239,8 @@ fn release_known<T: Owned>(edit stock: Stock<T>, slice: Slice, settles_at: Lengt
   proved require if settles_at is some(length) { slice.is_settled_from(length) }
   proved require only_loses_its_tail(stock, slice, pages)
   claim identical(stock.input, old stock.input) and stock.taken() == (old stock).taken()
-  claim stock.is_caught_up()
+  claim stock.is_caught_up() and stock.held.size <= old stock.held.size
+  claim old stock.picked is none or stock.picked is not none
   claim if stock.picked is some(picked) {
     is_foreseen(picked, slice, pages)
   } else {

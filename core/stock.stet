@@ -86,7 +86,7 @@ pub fn Stock.select(edit self, picked: Positions) {
       and every index in picked.count..earlier.count { not @input.has(earlier.at(index)) }
   }
 
-  claim @picked == picked and @is_caught_up()
+  claim @picked == picked and @is_caught_up() and @held.size <= old @held.size
   claim identical(@input, old @input) and @taken() == (old self).taken()
 
   if @picked is none { @held.retain((position, _) => picked.has(position)) }
@@ -94,6 +94,7 @@ pub fn Stock.select(edit self, picked: Positions) {
   while @release_next() {
     decreases picked.count - @released
     invariant @picked == picked and identical(@input, old @input) and @taken() == (old self).taken()
+    invariant @held.size <= old @held.size
   }
 }
 

@@ -79,3 +79,43 @@ proof fn picks_below_settling(slice: Slice, settles_at: Length?, length: Length,
     prove slice.picks_alike(Whole { value: length }.value, from)
   }
 }
+
+// The picked items of one page come together in the selection, so none has to wait for another
+// page.
+proof fn needed_page_leaves_nothing<T: Owned>(
+  before: Stock<T>,
+  stock: Stock<T>,
+  pages: Pages,
+  page: Length,
+) {
+  require has_supplied_items(stock, pages), pages.accepted.has(page)
+  require before.held.size == 0, stock.is_caught_up()
+  require before.picked is some(earlier)
+    and stock.picked is some(picked)
+    and earlier.begins_with(picked)
+    and is_on_page(earlier.at(before.released), page, pages.size)
+    and every index in 0..picked.count { picked.at(index) < pages.longest }
+  require every position: Int {
+    if before.input.has(position) {
+      stock.input.has(position)
+    } else {
+      not stock.input.has(position) or is_on_page(position, page, pages.size)
+    }
+  }
+
+  claim stock.held.size == 0
+
+  if stock.picked is some(picked) and stock.held.keys().first() is some(waiting) {
+    prove stock.held.has(waiting)
+    prove before.released <= stock.released < picked.count
+    prove before.awaits(waiting) and not before.held.has(waiting)
+    prove is_on_page(waiting, page, pages.size)
+    prove is_on_page(picked.at(stock.released), page, pages.size)
+    prove picked.at(stock.released) / pages.size == page
+    prove pages.had_item(picked.at(stock.released))
+  }
+}
+
+spec fn is_on_page(position: Int, page: Int, page_size: Int) -> Bool {
+  0 <= position - page * page_size < page_size
+}
