@@ -30,7 +30,7 @@ test "all but the last three, in one pass" {
 }
 ```
 
-demo/main.stet is a whole program to start from.
+demo/main.stet and demo/paged.stet are whole programs to start from.
 
 ## Calls
 | To build | Picks |
@@ -55,10 +55,70 @@ A step of 0 or a negative count is a caller's mistake, and panics. Check a numbe
 | `s.settles_at()` | The least length from which they do, or none. |
 | `s.hold_back()` | How many items a one-pass reader needs room for: `:at_most(k)` or `:unbounded`. |
 | `Reader<T>.new(s)` | Such a reader, with `push(item)`, `next()`, `finish()` and `held_count()`. Its `has_enough()` says that you can stop reading. |
+| `Fetch<T>.new(s, page_size)` | A fetch from a list that comes in pages. See below. |
 | `"{s}"`, `s.case_count()` | The cases, and how many there are. |
 
 `get`, `last` and `has` take no longer for a huge selection. `Positions` also has an iterator's other
 methods, which go through it one position at a time, so write `count` and not `count()`.
+
+## Fetching from pages
+A `Fetch` applies a slice to a remote list, and asks for few of its pages. You make the requests.
+
+```stet
+import local/slices { Fetch, Slice }
+
+// Stands in for a request to a service that has a million items, in pages of 100.
+fn get_page(page: Int) -> List<Int> {
+  List.filled_by((1_000_000 - page * 100).clamp(0, 100), offset => page * 100 + offset)
+}
+
+test "the last three of a million, in 27 requests" {
+  var fetch = Fetch<Int>.new(Slice().last(3), 100), output = List<Int>(), requests = 0
+  while fetch.wanted_page() is some(page) {
+    fetch.supply(get_page(page))
+    requests += 1
+
+    // If the reply gives the list's length, pass it to `fetch.tell_length` here.
+    while fetch.next() is some(item) { output.push(item) }
+  }
+
+  expect output == [999_997, 999_998, 999_999] and requests == 27
+}
+```
+
+Pages are numbered from 0, and page `p` begins at position `p * page_size`. A page is short or empty
+where the list ends, and empty after that. A page size below 1 is a caller's mistake, and panics, so
+check one from outside with `PageSize.of(k)`.
+
+| Call | What it does |
+|-|-|
+| `wanted_page()` | Names the page to get, or returns none if the fetch is done. |
+| `supply(items)` | Takes the items of the page that `wanted_page()` last named. |
+| `tell_length(n)` | Takes the list's length, at any time, even between those two calls. It can make items ready. |
+| `next()` | Returns the selection's next item, if that's ready. |
+| `held_count()` | How many items it has that aren't ready. |
+
+`supply` and `tell_length` fail with a `Refusal` if a reply is bad. Refused items are dropped, and the
+fetch stays as it was, so you can try again.
+
+| Refusal | Why |
+|-|-|
+| `:too_long` | The page has more than `page_size` items. |
+| `:contradiction` | No list could give this page or length along with those already accepted. |
+| `:done` | A page was supplied when the fetch was done. |
+
+What a fetch costs depends on what it knows:
+- Once told the length, it asks only for pages with a picked item, in the selection's order. Told
+  before it has named a page, it holds nothing.
+- If `hold_back()` is `:at_most(0)`, it holds nothing either. Untold, it asks for the pages that it
+  would pick from in a long enough list, and stops after the last of those or the first short one.
+- Otherwise it searches for the list's end. If the list's count of pages has `b` binary digits, at most
+  `2b + 2` of the pages that it asks for have no picked item, and it holds at most that many pages'
+  worth of items.
+- It asks for no page that begins at or past `settles_at()`. If the list reaches that length, at most
+  one page that it asks for has no picked item.
+
+Its time goes by the items supplied, and not by those skipped: about 20 ns an item, in pages of 100.
 
 ## Cases
 A slice doesn't remember its steps. It keeps a case for each range of lengths, whose formulas may use
@@ -118,8 +178,22 @@ For every input whose length an Int can hold:
 proved.stet also proves the whole loop on a list of Int: it ends, never panics, and gives the
 selection in that room, whether or not it stops at `has_enough()`.
 
-The proofs rely on the claims of std and of Stet's big integers. `pick` and `Reader` are proved here
-for items that are Ints. Other types are left to your program's own `stet prove`.
+For a fetch, with any page size, any length that an Int can hold, and any replies:
+- Each item from `next()` is the one that was supplied for the selection's next position, in every
+  list that fits the accepted replies. Once the fetch is done, `next()` gives all the rest.
+- A page that was accepted is never asked for again. Nor is one whose first position would overflow,
+  or is at or past `settles_at()`.
+- A reply is refused just when the table of refusals says so, and a refusal changes nothing.
+- `new`, `wanted_page`, `supply`, `tell_length` and `next` can't panic, short of running out of stack or
+  memory.
+- Once told the length, or with a hold-back of 0, it asks for the page of the first picked item that
+  it lacks, in the longest list that fits. If that's so from the start, it holds nothing.
+
+proved.stet also proves a whole fetch from a list of Int: given the pages that it asks for, it ends,
+refuses nothing and gives exactly the selection, whether or whenever it's told the length.
+
+The proofs rely on the claims of std and of Stet's big integers. `pick`, `Reader` and `Fetch` are
+proved here for items that are Ints. Other types are left to your program's own `stet prove`.
 
 ## What's only tested
 These are compared with a model that slices real lists, for every small request and for random chains:
@@ -129,6 +203,10 @@ These are compared with a model that slices real lists, for every small request 
   The proofs would allow any larger number. Sizes up to the largest Int are tested on examples.
 - That `held_count()` is the number of items still alive in a reader, counted as they're dropped, and
   that a long enough input brings it up to `hold_back()`.
+- That a fetch's search keeps to `2b + 2` wasted pages and pages' worth held, or to one wasted page if
+  the list reaches `settles_at()`. Lengths next to each power of two are tested too.
+- That a fetch with no hold-back stops at the first short page, and that a fetch's `held_count()` is the
+  number of items still alive in it.
 - That the formulas in a slice's text give the positions that it picks.
 
 The number of cases, and the text's exact spelling, are tested on examples.
