@@ -181,6 +181,7 @@ pub fn Fetch.next(edit self) -> T? {
   claim never panics
   claim @has_pages_of(old self) and identical(@pages, old @pages) and @asked == old @asked
   claim @awaited_page() == (old self).awaited_page()
+  claim @is_searching() == (old self).is_searching() and @is_direct() == (old self).is_direct()
   claim @handed_count() == if result is none { index } else { index + 1 }
 
   // Whichever length the list turns out to have, this is its selection's next item. A fetch that's
