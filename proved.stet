@@ -83,11 +83,8 @@ pub fn fetch_in_pages(
 
     if told_before.has(asked.size) { fetch.tell_length(items.size) }
     wanted = fetch.wanted_page()
-    spec accepted = fetch.accepted_pages()
     while fetch.next() is some(ready) {
       decreases items.size - output.size
-      invariant is_fetching(fetch, slice, items, page_size) and has_given(fetch, output, items)
-      invariant fetch.awaited_page() == wanted and identical(fetch.accepted_pages(), accepted)
 
       output.push(ready)
     }

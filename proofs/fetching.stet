@@ -31,12 +31,6 @@ proof fn foreseen_at(slice: Slice, pages: Pages, length: Int) {
 proof fn decided_is_foreseeable(slice: Slice, settles_at: Length?, pages: Pages) {
   require if settles_at is some(length) { slice.is_settled_from(length) }
   claim if is_decided(settles_at, pages) { slice.is_foreseeable(pages.shortest, pages.longest) }
-
-  if settles_at is some(from) and from <= pages.shortest {
-    prove every length in pages.shortest..=pages.longest {
-      slice.picks_alike(Whole { value: length }.value, from)
-    }
-  }
 }
 
 proof fn narrowing_cuts_short<T: Owned>(
@@ -72,12 +66,6 @@ proof fn picks_below_settling(slice: Slice, settles_at: Length?, length: Length,
   claim if settles_at is some(from) and index < slice.count_at(length) {
     slice.position_at(length, index) < from
   }
-
-  in_bounds(slice, length)
-  if settles_at is some(from) and from <= length {
-    in_bounds(slice, from)
-    prove slice.picks_alike(Whole { value: length }.value, from)
-  }
 }
 
 // The picked items of one page come together in the selection, so none has to wait for another
@@ -109,10 +97,10 @@ proof fn needed_page_leaves_nothing<T: Owned>(
     prove stock.held.has(waiting)
     prove before.released <= stock.released < picked.count
     prove before.awaits(waiting) and not before.held.has(waiting)
-    prove is_on_page(waiting, page, pages.size)
+
+    // The next item lies between two that are on the page, so it came too, and would be released.
     prove is_on_page(picked.at(stock.released), page, pages.size)
     prove picked.at(stock.released) / pages.size == page
-    prove pages.had_item(picked.at(stock.released))
   }
 }
 

@@ -32,9 +32,8 @@ proof fn no_room_cuts_short(slice: Slice, stage: Stage, length: Int, longer: Int
 
   if stage.is_steady {
     steady_leads(slice, stage.from, length, longer)
-  } else {
-    in_bounds(slice, length)
-    if slice.count_at(length) > 0 { undecided_needs_room(slice, stage, length, length, 0) }
+  } else if slice.count_at(length) > 0 {
+    undecided_needs_room(slice, stage, length, length, 0)
   }
 
   prove every index in slice.count_at(length)..slice.count_at(longer) {
@@ -51,7 +50,6 @@ proof fn undecided_needs_room(slice: Slice, stage: Stage, pushed: Int, length: I
   claim slice.position_at(length, index) >= pushed or stage.most_held() > 0
 
   position = slice.position_at(length, index)
-  stage_wants(slice, stage, length)
   stage_waits(slice, stage, pushed, length)
   if stage.is_steady {
     begins_longest(slice, stage, length)
@@ -59,5 +57,4 @@ proof fn undecided_needs_room(slice: Slice, stage: Stage, pushed: Int, length: I
   }
 
   prove covers(stage.wanted, position) and pushed - position <= stage.lag
-  prove stage.oldest <= position by { unfold is_sound(slice, stage) }
 }
