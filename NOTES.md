@@ -1,9 +1,14 @@
 # Notes
 
 ## Open questions
-- A service sends the length along with a page, so a caller may tell a fetch the length before
-  supplying that page, which the fetch may then no longer need. Should it be refused? It's accepted,
-  as the page that `wanted_page()` last named, even if the length left nothing to fetch.
+- The ticket calls a guess right if its page has as many items as the guess puts there. But if the
+  guess is a multiple of the page size, that page is full, as it is in any longer list. Trusting it
+  would give 27 to 29 as the last three of 95 items, for a guess of 30, against rule 5. Is one more
+  request acceptable? The fetch asks for the page after it too, and the guess is right if that's empty.
+  It skips either page if that was already accepted (rule 6).
+- The ticket ignores every guess for a slice that settles, and also says that a right guess spares the
+  search. So should "the first million, reversed" use a right guess of 35? It's ignored, and the fetch
+  searches as it would with none.
 
 ## Rules that must always hold
 1. However long my data is, a combined slice picks exactly the positions that its steps would pick
@@ -13,9 +18,13 @@
    its selection.
 4. If I have room for as many items as I'm told to hold back, one pass gives me the whole selection.
 5. If I supply the pages that I'm asked for, the fetch comes to an end, and gives me exactly what the
-   slice picks from the whole list, in order, whether or whenever I tell it the length.
+   slice picks from the whole list, in order, whether or whenever I tell it the length, and whatever
+   I guess.
 6. I'm never asked again for a page that was accepted.
 7. No reply, however wrong, crashes my program, and a refused one changes nothing.
+8. A right guess spares me the search for the list's end, unless it's ignored or I replace it.
+9. If I give no guess, or only ones that are ignored, I'm asked for the same pages as before a fetch
+   took guesses.
 
 ## Other rules
 - An end that's out of range, and the start of a backward slice, mean what they do in Python.
@@ -35,6 +44,11 @@
   contradiction, and so is a negative length.
 - A page that could be refused for several reasons gets the first of: done, too long, contradiction.
 - A fetch that's done still accepts a length that agrees with its pages, and refuses one that doesn't.
+- Items that are supplied belong to the page that was last asked for, even if a length or a guess was
+  given in between, and even if that left nothing to fetch.
 - A page that's supplied without a call of `wanted_page()` is taken as the one that it would name.
 - While a fetch looks for the list's end, it holds every item that it gets, and none is ready. Once it
   knows the selection, it drops those that aren't picked.
+- A guess is forgotten as soon as any accepted page rules it out, even one that was asked for before
+  the guess. The guess that it replaced doesn't come back.
+- A slice that settles only beyond the largest Int takes guesses, like any whose `settles_at()` is none.
