@@ -8,9 +8,12 @@ pub unique type Fetch<T: Owned> {
   slice: Slice,
   settles_at: Length?,
   pages: Pages,
-  // The page that the caller is getting. A length that's told meanwhile can change which page is
-  // needed, but not which one the reply belongs to.
+  // The page that the caller is getting. A length or a guess that's given meanwhile can change
+  // which page is needed, but not which one the reply belongs to.
   asked: Length? = none,
+  // The latest guess at the length that wasn't ignored. It only chooses which page to ask for, and
+  // stops mattering once `pages` rules it out or knows the length.
+  guess: Length? = none,
   stock: Stock<T>,
 }
   claim if @slice.settles_at() returns settled { @settles_at == settled }
@@ -174,6 +177,13 @@ pub fn Fetch.tell_length(edit self, length: Int) fails Refusal {
   release_known(edit @stock, @slice, @settles_at, @pages)
 }
 
+// Takes a guess at the length of the whole list, at any time. A right one spares the search for the
+// list's end, and a wrong one costs two pages at most. One that can't help is ignored.
+pub fn Fetch.guess_length(edit self, length: Int) {
+  if length < 1 or @stock.picked is not none or @settles_at is not none { return }
+  if @pages.page_to_check(length) is not none { @guess = length }
+}
+
 // Returns the selection's next item, or none if that has to wait for a page, or there are no more.
 pub fn Fetch.next(edit self) -> T? {
   spec index = (old self).handed_count()
@@ -220,6 +230,8 @@ fn Fetch.needed_page(self) -> Length? {
 
   proof picks_below_settling(@slice, @settles_at, @pages.longest, @stock.released)
   if @stock.picked is some(picked) { return (try picked.get(@stock.released)) / @pages.size }
+
+  if @guess is some(length) and @pages.page_to_check(length) is some(page) { return page }
 
   // One page shows whether the list reaches the length at which the slice settles. If it doesn't,
   // that page also keeps the search below that length.

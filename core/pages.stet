@@ -112,3 +112,13 @@ pub fn Pages.probe(self) -> Length {
 
   page
 }
+
+// Returns the page that checks a guess at the length, or none if the guess is ruled out or the
+// length is known. That's the page of its last item. But a full page doesn't show that the list
+// ends there, so once that item is known to exist, it's the page after.
+pub fn Pages.page_to_check(self, guess: Length) -> Length? {
+  claim if result is some(page) { not @accepted.has(page) and page * @size < @longest }
+
+  if @shortest == @longest or guess < @shortest or guess > @longest { return none }
+  max(guess - 1, @shortest) / @size
+}

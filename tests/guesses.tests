@@ -1,7 +1,12 @@
 // Which pages a fetch asks for when it's given a guess at the length, and when it isn't.
 
-import slices { Slice }
-import ./service { Service }
+import slices { Fetch, Slice }
+import ./service { Guess, Outcome, Service, take_ready }
+
+// Runs a whole fetch, with these guesses given in turn at the start.
+fn Service.guessing(self, slice: Slice, lengths: [Int]) -> Outcome {
+  @fetch(slice, guesses: lengths.map(length => Guess { length }))
+}
 
 // These were recorded before a fetch took guesses, and have to stay as they are.
 test "with no guess, a search asks for the pages that it always has" {
@@ -19,4 +24,91 @@ test "with no guess, a search asks for the pages that it always has" {
   ]
 
   for (slice, length, pages) in cases { expect Service { length }.fetch(slice).pages == pages }
+}
+
+test "a right guess gets the last three of a million from one page" {
+  outcome = Service { length: 1_000_003, page_size: 100 }.guessing(Slice().last(3), [1_000_003])
+  expect outcome == Outcome { pages: [10_000], items: [1_000_000, 1_000_001, 1_000_002] }
+}
+
+test "a right guess reverses a list with nothing held" {
+  expect Service { length: 35 }.guessing(Slice().reversed(), [35])
+    == Outcome { pages: [3, 2, 1, 0], items: List.filled_by(35, index => 34 - index), most_held: 0 }
+}
+
+test "a wrong guess on the right page finds the end" {
+  expect Service { length: 95 }.guessing(Slice().last(7), [92])
+    == Outcome { pages: [9, 8], items: [88, 89, 90, 91, 92, 93, 94], most_held: 5 }
+}
+
+test "a guess that's too high gets an empty page, and the search goes on" {
+  outcome = Service { length: 25 }.guessing(Slice().last(3), [995])
+  expect outcome.pages[0] == 99 and outcome.pages.size <= 9 and outcome.items == [22, 23, 24]
+}
+
+test "a guess that's too low gets a full page, and the search goes on" {
+  outcome = Service { length: 95 }.guessing(Slice().last(3), [15])
+  expect outcome.pages[0] == 1 and outcome.pages.size <= 13 and outcome.items == [92, 93, 94]
+}
+
+test "a told length overrules a guess" {
+  outcome = Service { length: 95 }.fetch(Slice().last(3), tells_after: 0, [Guess { length: 15 }])
+  expect outcome == Outcome { pages: [9], items: [92, 93, 94] }
+}
+
+test "items belong to the page that was asked for before the guess" {
+  service = Service { length: 47 }
+  var fetch = Fetch<Int>.new(Slice().last(3), 10)
+  expect fetch.wanted_page() == 0
+  fetch.supply(service.page(0))
+  fetch.guess_length(7)
+  expect fetch.wanted_page() == 2
+
+  fetch.guess_length(47)
+  fetch.supply(service.page(2))
+  expect fetch.wanted_page() == 4
+  fetch.supply(service.page(4))
+  expect fetch.wanted_page() is none and take_ready(edit fetch) == [44, 45, 46]
+}
+
+test "a guess below 1 is ignored, and any other replaces the one before" {
+  (service, slice, too_low) =
+    (Service { length: 47 }, Slice().last(3), each(-5, 0, Int.min_value()))
+  expect service.guessing(slice, [too_low]).pages == [0, 2, 6, 4]
+  expect service.guessing(slice, [995, 47, too_low]).pages == [4]
+}
+
+test "a slice that settles, or holds nothing back, ignores a guess" {
+  expect Service { length: 72 }.guessing(Slice(step: 25), [45]).pages == [0, 2, 5, 7]
+
+  settling = Service { length: 1000 }.guessing(Slice().first(25).reversed(), [13])
+  expect settling.pages == [2, 1, 0] and settling.items == List.filled_by(25, index => 24 - index)
+}
+
+test "a slice that settles only beyond the largest Int takes a guess" {
+  slice = Slice().drop_first(1).first(Int.max_value()).last(1)
+  expect slice.is_independent_of_length() and slice.settles_at() is none
+  expect Service { length: 47 }.guessing(slice, [47]) == Outcome { pages: [4], items: [46] }
+}
+
+test "a guess that ends on a full page is checked by the page after it" {
+  right = Service { length: 30 }.guessing(Slice().last(3), [30])
+  expect right.pages == [2, 3] and right.items == [27, 28, 29]
+
+  wrong = Service { length: 95 }.guessing(Slice().last(3), [30])
+  expect wrong.pages[..2] == [2, 3] and wrong.items == [92, 93, 94]
+}
+
+test "a guess doesn't ask again for either of those pages" {
+  (service, slice) = (Service { length: 30 }, Slice().last(3))
+  expect service.fetch(slice, guesses: [Guess { length: 30, after: 2 }]).pages == [0, 2, 3]
+  expect service.fetch(slice, guesses: [Guess { length: 35 }, Guess { length: 30, after: 1 }]).pages
+    == [3, 2]
+}
+
+test "the largest guess works" {
+  (longest, page_size) = (Int.max_value(), each(1, 7, 10))
+  right = Service { length: longest, page_size }.guessing(Slice().last(1), [longest])
+  expect right == Outcome { pages: [(longest - 1) / page_size], items: [longest - 1] }
+  expect Service { length: 25, page_size }.guessing(Slice().last(1), [longest]).items == [24]
 }

@@ -11,10 +11,22 @@ pub fn Service.page(self, number: Length) -> List<Int> {
 
 pub data Outcome { pages: List<Int> = [], items: List<Int> = [], most_held: Size = 0 }
 
+// A guess that's given once `after` pages have been supplied.
+pub data Guess { length: Int, after: Size = 0 }
+
 // Runs a whole fetch. It tells the length once `tells_after` pages have been supplied.
-pub fn Service.fetch(self, slice: Slice, tells_after: Int? = none) -> Outcome {
+pub fn Service.fetch(
+  self,
+  slice: Slice,
+  tells_after: Int? = none,
+  guesses: [Guess] = [],
+) -> Outcome {
   var fetch = Fetch<Int>.new(slice, @page_size), outcome = Outcome {}
   loop {
+    for guess in guesses {
+      if guess.after == outcome.pages.size { fetch.guess_length(guess.length) }
+    }
+
     if tells_after == outcome.pages.size { fetch.tell_length(@length) }
     outcome.items += take_ready(edit fetch)
     page = fetch.wanted_page() else break
