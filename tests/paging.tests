@@ -1,11 +1,12 @@
 // Checks which pages a fetch asks for, and how much it holds, against slicing real lists.
 
+import random
 import slices { Length, Slice }
 import ./model {
   Request, all_requests, combined, horizon, picked_in_turn, random_chain, settling_length,
   striding_chain,
 }
-import ./service { Outcome, Service }
+import ./service { Guess, Outcome, Service }
 
 // The pages that these positions are on, in the order that they come.
 fn pages_of(positions: [Int], service: Service) -> List<Int> {
@@ -25,10 +26,11 @@ fn wasted_pages(outcome: Outcome, service: Service) -> Int {
   outcome.pages.count(page => not useful.has(page))
 }
 
-fn check_any_fetch(outcome: Outcome, service: Service) {
+fn check_any_fetch(outcome: Outcome, service: Service, guess_count: Size = 0) {
+  limit = allowance(service) + 2 * guess_count
   expect Set.of(outcome.pages).size == outcome.pages.size
-  expect wasted_pages(outcome, service) <= allowance(service)
-  expect outcome.most_held <= allowance(service) * service.page_size
+  expect wasted_pages(outcome, service) <= limit
+  expect outcome.most_held <= limit * service.page_size
 }
 
 fn check_told(outcome: Outcome, service: Service, told_after: Int) {
@@ -121,4 +123,74 @@ test "a search keeps within its allowance next to each power of two" {
 
 test "a search keeps within its allowance at any length" (length: Length, page_size: SmallPage) {
   check_search(Service { length, page_size })
+}
+
+fn check_guesses(requests: [Request], service: Service, guesses: [Guess], tells_after: Int?) {
+  slice = combined(requests)
+  outcome = service.fetch(slice, tells_after, guesses)
+  expect outcome.items == picked_in_turn(requests, service.length)
+  check_any_fetch(outcome, service, guesses.size)
+  if tells_after is some(count) { check_told(outcome, service, count) }
+  if settling_length(requests) is not none or slice.hold_back() == :at_most(0) {
+    expect outcome == service.fetch(slice, tells_after)
+  }
+}
+
+test "a chain keeps to the rules for pages, whatever is guessed" (seed: u64, page_size: SmallPage) {
+  var rng = random.new(seed)
+  requests = random_chain(seed)
+  for tells_after in moments {
+    guesses = List.filled_by(1 + rng.below(4), _ => {
+      Guess { length: rng.below(120) - 5, after: rng.below(5) }
+    })
+
+    check_guesses(requests, Service { length: rng.below(100), page_size }, guesses, tells_after)
+  }
+}
+
+fn check_guessed_search(service: Service, guesses: [Guess]) {
+  slice = Slice().last(1)
+  outcome = service.fetch(slice, guesses: guesses)
+  expect outcome.items == slice.resolve(service.length).list()
+  check_any_fetch(outcome, service, guesses.size)
+}
+
+test "every small guess adds at most two pages to a search's allowance" {
+  service = Service { length: each(0..35), page_size: each(1, 3) }
+  for length in 1..70 {
+    for after in 0..6 { check_guessed_search(service, [Guess { length, after }]) }
+  }
+}
+
+test "any guesses add at most two pages each to a search's allowance" (
+  length: Length,
+  page_size: SmallPage,
+  drawn: List<(Int, u8)>,
+) {
+  guesses = drawn.map(((guessed, moment)) => Guess { length: guessed, after: moment % 16 })
+  check_guessed_search(Service { length, page_size }, guesses)
+}
+
+test "after a right guess and its check, only pages with a picked item are asked for" (
+  seed: u64,
+  page_size: SmallPage,
+) {
+  requests = random_chain(seed)
+  slice = combined(requests)
+  if settling_length(requests) is not none or slice.hold_back() == :at_most(0) { return }
+
+  for length in 1..40 {
+    for after in 0..4 {
+      service = Service { length, page_size }
+      outcome = service.fetch(slice, guesses: [Guess { length, after }])
+      earlier = outcome.pages.first_items(after)
+
+      // The last page ends the search if it's short, and otherwise the empty one after it does.
+      var checks: List<Int> = [(length - 1) / page_size]
+      if length % page_size == 0 { checks.push(length / page_size) }
+      checks.retain(page => not earlier.has(page))
+      expect outcome.pages[earlier.size..].starts_with(checks)
+      check_told(outcome, service, earlier.size + checks.size)
+    }
+  }
 }

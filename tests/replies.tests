@@ -2,7 +2,7 @@
 
 import random
 import slices { Fetch, PageSize, Refusal }
-import ./model { Request, combined, picked_in_turn, random_chain }
+import ./model { Request, combined, picked_in_turn, random_chain, settling_length }
 import ./service { Service, take_ready }
 
 fn refusal_of_page(edit fetch: Fetch<Int>, items: List<Int>) -> Refusal? {
@@ -62,7 +62,71 @@ test "a reply is refused just if no list fits it, and then changes nothing" (see
   }
 }
 
-type Call = ask | supply(u8) | supply_full | tell(Int)
+// What a caller knows of a fetch's search, kept by the rules for guesses as they're worded.
+type Search {
+  page_size: PageSize,
+  lengths: List<Int>,
+  accepted: List<Int> = [],
+  guess: Int? = none,
+}
+
+fn Search.count_on(self, page: Int, length: Int) -> Size {
+  Service { length, page_size: @page_size }.page(page).size
+}
+
+fn Search.accept(edit self, page: Int, count: Size) {
+  @accepted.push(page)
+  @lengths = @lengths.filter(length => @count_on(page, length) == count)
+  if @guess is some(length) and (@count_on(page, length) != count or @lengths.size == 1) {
+    @guess = none
+  }
+}
+
+fn Search.guessed_page(self) -> Int? {
+  page = ((try @guess) - 1) / @page_size
+  if @accepted.has(page) { page + 1 } else { page }
+}
+
+test "a guess names the next page until it's forgotten, and an ignored one changes nothing" (
+  seed: u64,
+) {
+  var rng = random.new(seed)
+  (requests, page_size) = (random_chain(seed), each(1..=5))
+  (slice, service) = (combined(requests), Service { length: rng.below(reach - 10), page_size })
+  takes_guesses = settling_length(requests) is none and slice.hold_back() != :at_most(0)
+
+  // The twin gets only the guesses that aren't ignored, and none of the pages that are refused.
+  var fetch = Fetch<Int>.new(slice, page_size), twin = Fetch<Int>.new(slice, page_size)
+  var search = Search { page_size, lengths: List.filled_by(reach + 10, length => length) }
+  loop {
+    wanted = fetch.wanted_page()
+    expect wanted == twin.wanted_page()
+    if search.guess is not none { expect wanted == search.guessed_page() }
+    page = wanted else break
+
+    for _ in 0..rng.below(3) {
+      length = rng.below(reach + 2) - 2
+      fetch.guess_length(length)
+      if takes_guesses and length >= 1 and search.lengths.has(length) and search.lengths.size > 1 {
+        twin.guess_length(length)
+        search.guess = length
+      }
+    }
+
+    if rng.below(4) == 0 {
+      expect fetch.supply(List.filled(page_size + 1, 0)) fails :too_long
+    }
+
+    if rng.below(4) == 0 { expect fetch.tell_length(-1) fails :contradiction }
+    fetch.supply(service.page(page))
+    twin.supply(service.page(page))
+    search.accept(page, service.page(page).size)
+  }
+
+  expect take_ready(edit fetch) == picked_in_turn(requests, service.length)
+}
+
+type Call = ask | supply(u8) | supply_full | tell(Int) | guess(Int)
 
 test "no replies make a fetch panic" (
   requests: List<Request>,
@@ -78,6 +142,10 @@ test "no replies make a fetch panic" (
       }
       :tell(length) => {
         _ = refusal_of_length(edit fetch, length)
+        continue
+      }
+      :guess(length) => {
+        fetch.guess_length(length)
         continue
       }
       :supply(size) => Int(size)
