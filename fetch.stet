@@ -21,6 +21,9 @@ pub unique type Fetch<T: Owned> {
   claim if @asked is some(page) {
     not @pages.accepted.has(page) and page * @pages.size < longest_input
   }
+  claim @is_searching()
+    == not (@slice.hold_back() is :at_most(0) or is_decided(@settles_at, @pages))
+  claim if @guess is some(length) { length >= 1 and @takes_guesses() }
   claim has_supplied_items(@stock, @pages) and @stock.is_caught_up()
   claim if @stock.picked is some(picked) {
     is_foreseen(picked, @slice, @pages)
@@ -44,6 +47,15 @@ pub spec fn Fetch.handed_count(self) -> Int { @stock.taken() }
 // It can't yet tell what's picked, and so is looking for the list's end.
 pub spec fn Fetch.is_searching(self) -> Bool { @stock.picked is none }
 
+// The accepted replies fit only one length.
+pub spec fn Fetch.knows_length(self) -> Bool { @pages.shortest == @pages.longest }
+
+// The guess that it's going by, or none if there hasn't been one, or it has been settled either
+// way.
+pub spec fn Fetch.open_guess(self) -> Length? {
+  if @guess is some(length) and @allows(length) and not @knows_length() { length } else { none }
+}
+
 // The page that `supply` would take its items to be, or none if the fetch is done.
 pub spec fn Fetch.awaited_page(self) -> Length? { @asked else @needed_page() }
 
@@ -66,7 +78,7 @@ pub fn Fetch.new(slice: Slice, page_size: PageSize) -> Fetch<T> {
   claim result.slice == slice and result.page_size() == page_size and result.handed_count() == 0
   claim result.accepted_pages().is_empty() and result.supplied().is_empty()
   claim every length: Length { result.allows(length) }
-  claim result.held_count() == 0 and result.asked is none
+  claim result.held_count() == 0 and result.asked is none and result.open_guess() is none
   claim if slice.hold_back() is :at_most(0) { not result.is_searching() }
 
   pages = Pages.new(page_size)
@@ -103,6 +115,13 @@ pub fn Fetch.wanted_page(edit self) -> Length? {
     index < @slice.count_at(length) and page == @slice.position_at(length, index) / @page_size()
   }
 
+  // With a guess, it asks for the page where that puts the last item. If it has that page, it was
+  // full, and the next one shows whether the list goes on.
+  claim if @open_guess() is some(length) {
+    last = (length - 1) / @page_size()
+    result == if @accepted_pages().has(last) { last + 1 } else { last }
+  }
+
   @asked = @needed_page()
   @asked
 }
@@ -120,6 +139,7 @@ pub fn Fetch.supply(edit self, take items: List<T>) fails Refusal {
   }
 
   claim if fails { identical(self, old self) }
+  claim @guess == old @guess
 
   // Only a search leaves items held. Any other page's picked items are ready at once.
   claim (old self).is_searching() or not @is_searching()
@@ -180,8 +200,26 @@ pub fn Fetch.tell_length(edit self, length: Int) fails Refusal {
 // Takes a guess at the length of the whole list, at any time. A right one spares the search for the
 // list's end, and a wrong one costs two pages at most. One that can't help is ignored.
 pub fn Fetch.guess_length(edit self, length: Int) {
+  claim never panics
+  claim if (old self).ignores_guess(length) {
+    identical(self, old self)
+  } else {
+    @open_guess() == length
+  }
+
+  // Whatever the guess, it has no say in which replies are accepted or which items are given.
+  claim identical(self, Fetch { ..old self, guess: @guess })
+
   if length < 1 or @stock.picked is not none or @settles_at is not none { return }
   if @pages.page_to_check(length) is not none { @guess = length }
+}
+
+pub spec fn Fetch.ignores_guess(self, length: Int) -> Bool {
+  length < 1 or not @allows(length) or @knows_length() or not @takes_guesses()
+}
+
+pub spec fn Fetch.takes_guesses(self) -> Bool {
+  @settles_at is none and @slice.hold_back() is not :at_most(0)
 }
 
 // Returns the selection's next item, or none if that has to wait for a page, or there are no more.
@@ -190,7 +228,7 @@ pub fn Fetch.next(edit self) -> T? {
 
   claim never panics
   claim @has_pages_of(old self) and identical(@pages, old @pages) and @asked == old @asked
-  claim @awaited_page() == (old self).awaited_page()
+  claim @awaited_page() == (old self).awaited_page() and @guess == old @guess
   claim @is_searching() == (old self).is_searching() and @is_direct() == (old self).is_direct()
   claim @handed_count() == if result is none { index } else { index + 1 }
 

@@ -60,14 +60,16 @@ pub fn read_in_one_pass(slice: Slice, items: [Int], stops_early: Bool) -> (List<
 
 // A fetch that's given the pages that it asks for comes to an end, refuses nothing, and gives the
 // whole selection. The length is told before asking in the rounds `told_before`, and between asking
-// and supplying in the rounds `told_between`. Returns the output, and the pages that were asked
-// for.
+// and supplying in the rounds `told_between`. Each round may have a guess at both of those moments
+// too. Returns the output, and the pages that were asked for.
 pub fn fetch_in_pages(
   slice: Slice,
   items: [Int],
   page_size: PageSize,
   told_before: [Int],
   told_between: [Int],
+  guessed_before: [Int?],
+  guessed_between: [Int?],
 ) -> (List<Int>, List<Int>) {
   claim never panics except ["deep recursion"]
   claim terminates
@@ -82,6 +84,7 @@ pub fn fetch_in_pages(
     }
 
     if told_before.has(asked.size) { fetch.tell_length(items.size) }
+    if guessed_before.get(asked.size) is some(some(guess)) { fetch.guess_length(guess) }
     wanted = fetch.wanted_page()
     while fetch.next() is some(ready) {
       decreases items.size - output.size
@@ -91,6 +94,7 @@ pub fn fetch_in_pages(
 
     page = wanted else return (output, asked)
     if told_between.has(asked.size) { fetch.tell_length(items.size) }
+    if guessed_between.get(asked.size) is some(some(guess)) { fetch.guess_length(guess) }
     rest = items[min(page * page_size, items.size)..]
     fetch.supply(rest.first_items(page_size))
     asked.push(page)

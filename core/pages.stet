@@ -31,6 +31,10 @@ pub type Pages {
 }
   claim @shortest <= @longest
   claim every position in @shortest..@longest { not @accepted.has(position / @size) }
+  // Until the length is known, the shortest list ends with an accepted page that was full.
+  claim if 0 < @shortest < @longest {
+    @accepted.has((@shortest - 1) / @size) and @shortest % @size == 0
+  }
 
 pub spec fn Pages.allows(self, length: Int) -> Bool { @shortest <= length <= @longest }
 
@@ -74,7 +78,8 @@ pub fn Pages.accept_page(edit self, page: Length, count: Size) fails Refusal {
 
   if count > @size { fail :too_long }
   end = i128(page) * @size + count
-  @narrow(if count > 0 { end } else { 0 }, if count < @size { end } else { @longest })
+  (from, until) = (if count > 0 { end } else { 0 }, if count < @size { end } else { @longest })
+  narrow(edit @shortest, edit @longest, from, until)
   prove count_on_page(page, @size, @shortest) == count
   @accepted = proof_only(@accepted.with_key(page))
 }
@@ -89,14 +94,14 @@ pub fn Pages.accept_length(edit self, length: Int) fails Refusal {
   claim @size == old @size and identical(@accepted, old @accepted)
   claim every position: Int { @had_item(position) == (old self).had_item(position) }
 
-  @narrow(length, length)
+  narrow(edit @shortest, edit @longest, length, length)
 }
 
-fn Pages.narrow(edit self, from: i128, until: i128) fails Refusal {
-  (shortest, longest) = (max(from, @shortest), min(until, @longest))
-  if shortest > longest { fail :contradiction }
-  @shortest = Int(shortest)
-  @longest = Int(longest)
+fn narrow(edit shortest: Length, edit longest: Length, from: i128, until: i128) fails Refusal {
+  (low, high) = (max(from, shortest), min(until, longest))
+  if low > high { fail :contradiction }
+  shortest = Int(low)
+  longest = Int(high)
 }
 
 // Returns the next page to try in a search for the end. It goes twice as far each time, until that
@@ -118,6 +123,11 @@ pub fn Pages.probe(self) -> Length {
 // ends there, so once that item is known to exist, it's the page after.
 pub fn Pages.page_to_check(self, guess: Length) -> Length? {
   claim if result is some(page) { not @accepted.has(page) and page * @size < @longest }
+  claim (result is none) == (@shortest == @longest or not @allows(guess))
+  claim if result is some(page) and guess >= 1 {
+    last = (guess - 1) / @size
+    page == if @accepted.has(last) { last + 1 } else { last }
+  }
 
   if @shortest == @longest or guess < @shortest or guess > @longest { return none }
   max(guess - 1, @shortest) / @size
