@@ -95,13 +95,33 @@ pub fn fetch_in_pages(
     page = wanted else return (output, asked)
     if told_between.has(asked.size) { fetch.tell_length(items.size) }
     if guessed_between.get(asked.size) is some(some(guess)) { fetch.guess_length(guess) }
-    rest = items[min(page * page_size, items.size)..]
-    fetch.supply(rest.first_items(page_size))
+    fetch.supply(page_of(items, page, page_size))
     asked.push(page)
 
     // It ends because it runs out of pages, and not because a list can't grow any longer.
     proof pigeonhole_in_range(asked, number => number, 0, Int.max_value())
   }
+}
+
+// Whatever a fetch has accepted so far, one more page settles a guess that isn't ignored, or two if
+// it's a multiple of the page size. A right guess then leaves nothing to search for.
+pub fn settle_guess(edit fetch: Fetch<Int>, items: [Int], page_size: PageSize, guess: Int) {
+  proved require fetch.page_size() == page_size and fetch.allows(items.size)
+  proved require not fetch.ignores_guess(guess)
+  claim never panics except ["deep recursion"]
+  claim terminates
+  claim succeeds and fetch.allows(items.size) and fetch.open_guess() is none
+  claim if guess == items.size { fetch.knows_length() and not fetch.is_searching() }
+
+  fetch.guess_length(guess)
+  if fetch.wanted_page() is some(page) { fetch.supply(page_of(items, page, page_size)) }
+  if guess % page_size == 0 and fetch.wanted_page() is some(page) {
+    fetch.supply(page_of(items, page, page_size))
+  }
+}
+
+fn page_of(items: [Int], page: Length, page_size: PageSize) -> [Int] {
+  items[min(page * page_size, items.size)..].first_items(page_size)
 }
 
 // All that the fetch has accepted is true of `items`.
