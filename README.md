@@ -95,6 +95,7 @@ check one from outside with `PageSize.of(k)`.
 | `wanted_page()` | Names the page to get, or returns none if the fetch is done. |
 | `supply(items)` | Takes the items of the page that `wanted_page()` last named. |
 | `tell_length(n)` | Takes the list's length, at any time, even between those two calls. It can make items ready. |
+| `guess_length(n)` | Takes a guess at the length, also at any time. It's never refused. See below. |
 | `next()` | Returns the selection's next item, if that's ready. |
 | `held_count()` | How many items it has that aren't ready. |
 
@@ -114,11 +115,39 @@ What a fetch costs depends on what it knows:
   would pick from in a long enough list, and stops after the last of those or the first short one.
 - Otherwise it searches for the list's end. If the list's count of pages has `b` binary digits, at most
   `2b + 2` of the pages that it asks for have no picked item, and it holds at most that many pages'
-  worth of items.
+  worth of items. Each guess that isn't ignored raises both limits by two at most.
 - It asks for no page that begins at or past `settles_at()`. If the list reaches that length, at most
   one page that it asks for has no picked item.
 
 Its time goes by the items supplied, and not by those skipped: about 20 ns an item, in pages of 100.
+
+### Guessing the length
+If you have only an estimate, or the length from last time, pass it to `guess_length`. A wrong length
+gets good pages refused, but a wrong guess only costs requests.
+
+```stet
+import local/slices { Fetch, Slice }
+
+test "the last three of 1,000,003, in one request instead of 26" {
+  var fetch = Fetch<Int>.new(Slice().last(3), 100)
+  fetch.guess_length(1_000_003)
+
+  expect fetch.wanted_page() == 10_000
+  fetch.supply([1_000_000, 1_000_001, 1_000_002])
+  expect fetch.wanted_page() is none and fetch.next() == 1_000_000
+}
+```
+
+A fetch that's searching asks next for the page where the guess puts the last item.
+- If that page is short but not empty, it ends the search, even if the guess was a little off.
+- A full page doesn't show that the list ends there. So a guess that's a multiple of the page size
+  also needs the page after it to be empty, and the last three of a million take two requests.
+- Once a page rules the guess out, the fetch forgets it, and searches on from what it has seen. A near
+  miss that lands on another page may save nothing.
+
+A guess is ignored if it's below 1, if the accepted replies rule it out, or if the length is known.
+It's also ignored if the slice has a `settles_at()`, or a `hold_back()` of `:at_most(0)`. Any other
+guess replaces the one before.
 
 ## Cases
 A slice doesn't remember its steps. It keeps a case for each range of lengths, whose formulas may use
@@ -178,19 +207,25 @@ For every input whose length an Int can hold:
 proved.stet also proves the whole loop on a list of Int: it ends, never panics, and gives the
 selection in that room, whether or not it stops at `has_enough()`.
 
-For a fetch, with any page size, any length that an Int can hold, and any replies:
+For a fetch, with any page size, any length that an Int can hold, and any replies and guesses:
 - Each item from `next()` is the one that was supplied for the selection's next position, in every
   list that fits the accepted replies. Once the fetch is done, `next()` gives all the rest.
 - A page that was accepted is never asked for again. Nor is one whose first position would overflow,
   or is at or past `settles_at()`.
 - A reply is refused just when the table of refusals says so, and a refusal changes nothing.
-- `new`, `wanted_page`, `supply`, `tell_length` and `next` can't panic, short of running out of stack or
-  memory.
+- `new`, `wanted_page`, `supply`, `tell_length`, `guess_length` and `next` can't panic, short of running
+  out of stack or memory.
+- A guess is ignored just when this page says so, and then changes nothing. Any other becomes the one
+  that the fetch goes by, and has no say in which replies are accepted.
+- While a guess is neither confirmed nor ruled out, the fetch asks for the page of its last item, or
+  for the page after if it has that one.
 - Once told the length, or with a hold-back of 0, it asks for the page of the first picked item that
   it lacks, in the longest list that fits. If that's so from the start, it holds nothing.
 
 proved.stet also proves a whole fetch from a list of Int: given the pages that it asks for, it ends,
-refuses nothing and gives exactly the selection, whether or whenever it's told the length.
+refuses nothing and gives exactly the selection, whether or whenever it's told the length, and
+whatever is guessed. It proves too that one page confirms or rules out a guess that isn't ignored, or
+two if that's a multiple of the page size, and that the search is then over if the guess was right.
 
 The proofs rely on the claims of std and of Stet's big integers. `pick`, `Reader` and `Fetch` are
 proved here for items that are Ints. Other types are left to your program's own `stet prove`.
@@ -203,10 +238,12 @@ These are compared with a model that slices real lists, for every small request 
   The proofs would allow any larger number. Sizes up to the largest Int are tested on examples.
 - That `held_count()` is the number of items still alive in a reader, counted as they're dropped, and
   that a long enough input brings it up to `hold_back()`.
-- That a fetch's search keeps to `2b + 2` wasted pages and pages' worth held, or to one wasted page if
-  the list reaches `settles_at()`. Lengths next to each power of two are tested too.
+- That a fetch's search keeps to `2b + 2` wasted pages and pages' worth held, and two more for each
+  guess, or to one wasted page if the list reaches `settles_at()`. Lengths next to each power of two
+  are tested too.
 - That a fetch with no hold-back stops at the first short page, and that a fetch's `held_count()` is the
   number of items still alive in it.
 - That the formulas in a slice's text give the positions that it picks.
 
-The number of cases, and the text's exact spelling, are tested on examples.
+The number of cases, the text's exact spelling, and the order in which a search with no guess asks for
+pages are tested on examples.

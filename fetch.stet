@@ -198,7 +198,7 @@ pub fn Fetch.tell_length(edit self, length: Int) fails Refusal {
 }
 
 // Takes a guess at the length of the whole list, at any time. A right one spares the search for the
-// list's end, and a wrong one costs two pages at most. One that can't help is ignored.
+// list's end, and a wrong one raises that search's limits by two pages at most.
 pub fn Fetch.guess_length(edit self, length: Int) {
   claim never panics
   claim if (old self).ignores_guess(length) {
