@@ -123,7 +123,7 @@ Its time goes by the items supplied, and not by those skipped: about 20 ns an it
 
 ### Guessing the length
 If you have only an estimate, or the length from last time, pass it to `guess_length`. A wrong length
-gets good pages refused, but a wrong guess only costs requests.
+can get good pages refused, or give you the wrong items. A wrong guess only costs requests.
 
 ```stet
 import local/slices { Fetch, Slice }
@@ -181,54 +181,62 @@ unevenly spaced, and the reader keeps those in between. With a large step it can
 would.
 
 ## What's proved
-Building a slice from valid steps and counts, and asking whether it's independent, always come to an
-answer. They can't panic, short of running out of stack or memory. That puts no limit on their time.
+The rules about one call are claimed beside its code, and those about a whole loop in proved.stet.
+Three limits apply throughout:
+- "Never panics" leaves out running out of stack or memory, and "ends" puts no limit on the time.
+- `pick`, `Reader` and `Fetch` are proved for items that are Ints. Other types run the same code, but
+  your own program's `stet prove` doesn't prove these rules for them.
+- The proofs rely on the claims of std and of Stet's big integers.
 
-For every length:
-- A slice picks what the first table says. A combined slice picks exactly the positions that its steps
+Building a slice from valid steps and counts ends and never panics. So does asking for its
+independence, its `settles_at()` or its `hold_back()`.
+
+For a slice, at every length:
+- It picks what the first table says. A combined slice picks exactly the positions that its steps
   would pick in turn, in the same order.
-- No resolved position is out of bounds. Resolving never panics, short of running out of stack or
-  memory.
+- No resolved position is out of bounds, and resolving never panics.
 - `get`, `last` and `has` give the right answer about those positions, for any Int, and never panic.
-- A slice is declared independent of length only when no sufficiently long input could change its
+- It's declared independent of length only when no sufficiently long input could change its
   selection, even one that's too long for an Int. A length from `settles_at()` is the least from which
   the selection stays the same.
 
-For every input whose length an Int can hold:
+For a reader, on every input whose length an Int can hold:
 - One pass gives the whole selection. What `next()` returns, followed by what `finish()` does, is
   exactly the picked items in order, however seldom `next()` is called.
-- Between calls, a reader never holds back more items than `hold_back()` says. Once `next()` has
-  returned none, those are all the items that it has.
+- Between calls, it never holds back more items than `hold_back()` says. Once `next()` has returned
+  none, those are all the items that it has.
 - `has_enough()` is true from the length that `settles_at()` gives, and only when no longer input
   could change the selection.
-- `hold_back()` always comes to an answer. Neither it nor a reader's `new`, `push` and `finish` can
-  panic, short of running out of stack or memory.
+- `new`, `push` and `finish` never panic.
+- A whole pass over a list ends, never panics, and gives the selection in that room, whether or not it
+  stops at `has_enough()`.
 
-proved.stet also proves the whole loop on a list of Int: it ends, never panics, and gives the
-selection in that room, whether or not it stops at `has_enough()`.
-
-For a fetch, with any page size, any length that an Int can hold, and any replies and guesses:
-- Each item from `next()` is the one that was supplied for the selection's next position, in every
-  list that fits the accepted replies. Once the fetch is done, `next()` gives all the rest.
-- A page that was accepted is never asked for again. Nor is one whose first position would overflow,
-  or is at or past `settles_at()`.
+For a fetch, with any page size of 1 or more, and whatever the replies and guesses are:
+- `next()` gives the selection in order, for any list that could have given the accepted replies. Once
+  the fetch is done, it gives all the rest.
+- It never asks again for a page that it accepted.
+- It asks for no page whose first position would overflow, or is at or past `settles_at()`.
 - A reply is refused just when the table of refusals says so, and a refusal changes nothing.
-- `new`, `wanted_page`, `supply`, `tell_length`, `guess_length` and `next` can't panic, short of running
-  out of stack or memory.
-- A guess is ignored just when this page says so, and then changes nothing. Any other becomes the one
-  that the fetch goes by, and has no say in which replies are accepted.
-- While a guess is neither confirmed nor ruled out, the fetch asks for the page of its last item, or
-  for the page after if it has that one.
-- Once told the length, or with a hold-back of 0, it asks for the page of the first picked item that
-  it lacks, in the longest list that fits. If that's so from the start, it holds nothing.
+- `new`, `wanted_page`, `supply`, `tell_length`, `guess_length` and `next` never panic.
+- Once told the length, it asks for the page of the first picked item that it lacks. Told at the
+  start, it holds nothing.
+- With a hold-back of 0 it holds nothing, even if it's never told the length. It asks for pages in the
+  same way, as though the list were as long as the replies allow.
+- A guess is ignored just when "Guessing the length" says so, and then changes nothing. Any other
+  replaces the one before, and has no say in which replies are accepted.
+- Until a guess is confirmed or ruled out, the fetch asks for the page of its last item. If it already
+  has that page, it asks for the next.
 
-proved.stet also proves a whole fetch from a list of Int: given the pages that it asks for, it ends,
-refuses nothing and gives exactly the selection, whether or whenever it's told the length, and
-whatever is guessed. It proves too that one page confirms or rules out a guess that isn't ignored, or
-two if that's a multiple of the page size, and that the search is then over if the guess was right.
+For a fetch that's given true replies, from a list that doesn't change:
+- It ends, refuses nothing and gives exactly the selection, whether or whenever it's told the length,
+  and whatever is guessed.
+- One page confirms or rules out a guess that isn't ignored, or two if the guess is a multiple of the
+  page size. If the guess was right, the search is then over.
 
-The proofs rely on the claims of std and of Stet's big integers. `pick`, `Reader` and `Fetch` are
-proved here for items that are Ints. Other types are left to your program's own `stet prove`.
+A false reply is caught only if it's too long, contradicts another, or comes when the fetch is done.
+Otherwise you can get the wrong items with no warning. Told that a list of 95 has 30 items, a fetch in
+pages of 10 gives 27 to 29 as the last three. And a page that you supply twice is taken the second time
+as the next page that's wanted, so supply just one reply for each request.
 
 ## What's only tested
 These are compared with a model that slices real lists, for every small request and for random chains:
