@@ -45,3 +45,46 @@ README.md left items other than Ints to "your program's own `stet prove`", which
 for them. In a copy of the package, `pick` was made to take the wrong items, and both `next` methods to
 drop every other one. A program that used all three on Text still passed `stet prove`. `stet prove deps`
 did fail, but on the package's own proofs, such as that of `pick<Int>`.
+
+## 2027-01-08, at 9d00373
+No bug found. This review looked where the one above didn't.
+
+### What was tried
+- Rule 9, against the package as it was before guesses, at 7212bfb. In 60,000 fetches, with ignored
+  guesses before and after each page and with page sizes up to the largest Int, both asked for the same
+  pages.
+- 3.6 million small searches with two guesses each, and 400,000 with up to seven guesses, at lengths up
+  to the largest Int. All gave the selection, within README.md's limits on pages and room.
+- Other kinds of caller: `stet run`, `stet test`, a release, slices as constants, fetches in tasks, and
+  a library called from Python.
+- Long runs: a billion items through a reader, and 200 million through a reversed fetch, in 14 MB. Also
+  strides up to 2^40, and `hold_back()`, a reader and a fetch for 100 requests with 769 cases, which
+  took under 2 s each.
+- The hold-back of 9,600 chains, against the least that's possible. It was never too small, and was 0
+  whenever 0 would do. It was the least for 94% of the small chains, as README.md says, but for only
+  68% of those that stride several times (`striding_chain` in the tests).
+- Lists that change during a fetch, and services that misbehave. See below.
+
+### Gaps for the owner to decide
+These also follow from the rules as written. The first three give wrong items with no warning.
+1. **Asking whether a fetch is done can change which page a reply belongs to.** Fetch the last three of
+   100 items in pages of 10. Ask for page 0, tell the length while that request is out, and test
+   `wanted_page() is none`, which is the only way to ask. That names page 9, so page 0's reply is taken
+   for it, and the fetch gives 7 to 9 instead of 97 to 99. Should `supply` take the page's number? That
+   would also catch the page that's supplied twice, in the review above.
+2. **A service that caps its pages seems to have a short list.** Ask for pages of 500 from one that has
+   1,000 items but sends at most 100. `Slice()` gives just 0 to 99, and the last three are 97 to 99.
+   Likewise, if page 2 of 95 items in pages of 10 wrongly comes back empty, the last three are 17 to 19.
+   Should README.md warn that the page size has to be the one that the service really uses?
+3. **A list that grows at the front repeats items.** Fetch the first six of 7 down to 1, in pages of 3,
+   and put 8 in front after the first page. It gives 7, 6, 5, 5, 4, 3. No fetch could tell, and README.md
+   mentions "a list that doesn't change" only under what's proved. Should it say so beside the example?
+4. **Once it's told a true length, a fetch of a growing log can't finish.** Fetch the last three of 95
+   items in pages of 10, and pass on the length from the first reply, as README.md's example suggests.
+   If a 96th item is then added, page 9 is refused as a contradiction, and so was each of 998 retries,
+   though README.md says "you can try again". Untold, the same fetch finishes. Should README.md advise
+   `guess_length` for a list that may grow?
+5. **A chain of plain requests can take quadratic time.** `first(1_000_000).last(999_999).first(999_998)`
+   and so on adds a case with each request. Chaining 1,000 took 0.4 s, 4,000 took 7 s, and 20,000 took
+   three minutes. Joining the same 20,000 in halves with `then` took 0.4 s. NOTES.md accepts any cost,
+   but README.md warns only of `[-a:b]` and backward steps. Should it name this too?
