@@ -103,6 +103,49 @@ pub fn fetch_in_pages(
   }
 }
 
+// Something that a caller does. `:reply(page)` hands over what the list really has on that page.
+pub type Call = ask | reply(Int) | tell | guess(Int) | next
+
+// True replies never give a wrong item, however late, often or out of order they come, and whatever
+// else is called in between. Returns the output, and whether the fetch is done.
+pub fn fetch_in_any_order(
+  slice: Slice,
+  items: [Int],
+  page_size: PageSize,
+  calls: [Call],
+) -> (List<Int>, Bool) {
+  claim never panics except ["deep recursion"]
+  claim terminates
+  claim succeeds and begins_selection(result.0, slice, items)
+  claim if succeeds and result.1 { slice.selects(result.0, items) }
+
+  var fetch = Fetch<Int>.new(slice, page_size), output = List<Int>()
+  for call in calls {
+    invariant is_fetching(fetch, slice, items, page_size) and has_given(fetch, output, items)
+    invariant output.size <= slice.count_at(items.size)
+
+    match call {
+      :ask => _ = fetch.wanted_page()
+      :reply(page) => fetch.supply(page_of(items, page, page_size)) catch _ {}
+      :tell => fetch.tell_length(items.size)
+      :guess(length) => fetch.guess_length(length)
+      :next => if fetch.next() is some(ready) { output.push(ready) }
+    }
+  }
+
+  is_done = fetch.wanted_page() is none
+  while fetch.next() is some(ready) {
+    decreases items.size - output.size
+    invariant is_fetching(fetch, slice, items, page_size) and has_given(fetch, output, items)
+    invariant output.size <= slice.count_at(items.size)
+    invariant if is_done { fetch.awaited_page() is none }
+
+    output.push(ready)
+  }
+
+  (output, is_done)
+}
+
 // Whatever a fetch has accepted so far, one more page settles a guess that isn't ignored, or two if
 // it's a multiple of the page size. A right guess then leaves nothing to search for.
 pub fn settle_guess(edit fetch: Fetch<Int>, items: [Int], page_size: PageSize, guess: Int) {
@@ -120,8 +163,15 @@ pub fn settle_guess(edit fetch: Fetch<Int>, items: [Int], page_size: PageSize, g
   }
 }
 
-fn page_of(items: [Int], page: Length, page_size: PageSize) -> [Int] {
-  items[min(page * page_size, items.size)..].first_items(page_size)
+fn page_of(items: [Int], page: Int, page_size: PageSize) -> [Int] {
+  if page < 0 { return [] }
+  items[Int(min(i128(page) * page_size, items.size))..].first_items(page_size)
+}
+
+spec fn begins_selection(output: [Int], slice: Slice, items: [Int]) -> Bool {
+  output.size <= slice.count_at(items.size) and every index in 0..output.size {
+    output.get(index) == items.get(slice.position_at(items.size, index))
+  }
 }
 
 // All that the fetch has accepted is true of `items`.
