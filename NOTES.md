@@ -25,6 +25,10 @@
 8. A right guess spares me the search for the list's end, unless it's ignored or I replace it.
 9. If I give no guess, or only ones that are ignored, I'm asked for the same pages as before a fetch
    took guesses.
+10. If each reply is true for the page that I say it's for, I never get a wrong item, however late,
+    often or out of order the replies come.
+11. If I supply one reply for each request, I'm asked for the same pages as before a reply carried its
+    page's number.
 
 ## Other rules
 - An end that's out of range, and the start of a backward slice, mean what they do in Python.
@@ -42,11 +46,10 @@
   selections compare equal.
 - A fetched list has at most `Int.max_value()` items. A page that would make it longer is refused as a
   contradiction, and so is a negative length.
-- A page that could be refused for several reasons gets the first of: done, too long, contradiction.
 - A fetch that's done still accepts a length that agrees with its pages, and refuses one that doesn't.
-- Items that are supplied belong to the page that was last asked for, even if a length or a guess was
-  given in between, and even if that left nothing to fetch.
-- A page that's supplied without a call of `wanted_page()` is taken as the one that it would name.
+- A fetch still waits for the page that it named if a length then leaves nothing to fetch. It's done
+  once that page is accepted, or once `wanted_page()` has returned none.
+- A reply that's refused as the wrong page isn't kept, so that page may be asked for later.
 - While a fetch looks for the list's end, it holds every item that it gets, and none is ready. Once it
   knows the selection, it drops those that aren't picked.
 - A guess is forgotten as soon as any accepted page rules it out, even one that was asked for before

@@ -75,7 +75,7 @@ fn get_page(page: Int) -> List<Int> {
 test "the last three of a million, in 27 requests" {
   var fetch = Fetch<Int>.new(Slice().last(3), 100), output = List<Int>(), requests = 0
   while fetch.wanted_page() is some(page) {
-    fetch.supply(get_page(page))
+    fetch.supply(page, get_page(page))
     requests += 1
 
     // If the reply gives the list's length, pass it to `fetch.tell_length` here.
@@ -93,20 +93,42 @@ check one from outside with `PageSize.of(k)`.
 | Call | What it does |
 |-|-|
 | `wanted_page()` | Names the page to get, or returns none if the fetch is done. |
-| `supply(items)` | Takes the items of the page that `wanted_page()` last named. |
+| `supply(page, items)` | Takes a reply, with the number of the page that it's for. Any Int will do. |
 | `tell_length(n)` | Takes the list's length, at any time, even between those two calls. It can make items ready. |
 | `guess_length(n)` | Takes a guess at the length, also at any time. It's never refused. See below. |
 | `next()` | Returns the selection's next item, if that's ready. |
 | `held_count()` | How many items it has that aren't ready. |
 
-`supply` and `tell_length` fail with a `Refusal` if a reply is bad. Refused items are dropped, and the
-fetch stays as it was, so you can try again.
+A fetch waits for the page that `wanted_page()` last named, even if a length or a guess has been given
+since. If it has named none since it last accepted a page, it waits for the one that it would name.
+
+`supply` and `tell_length` fail with a `Refusal`, the first of these that applies. Refused items are
+dropped, and the fetch stays as it was, so you can try again.
 
 | Refusal | Why |
 |-|-|
+| `:done` | A page was supplied when the fetch was done. |
+| `:wrong_page` | It isn't the page that the fetch is waiting for. |
 | `:too_long` | The page has more than `page_size` items. |
 | `:contradiction` | No list could give this page or length along with those already accepted. |
-| `:done` | A page was supplied when the fetch was done. |
+
+A reply that comes late, twice or out of order is refused as `:wrong_page`, or as `:done`. You can drop
+it and carry on, since the fetch asks for any page that it still needs.
+
+```stet
+import local/slices { Fetch, Slice }
+
+test "a reply that a retry brings twice is dropped" {
+  replies: List<(Int, List<Text>)> = [(0, ["a", "b"]), (0, ["a", "b"]), (1, ["c"]), (1, ["c"])]
+  var fetch = Fetch<Text>.new(Slice(), 2), output = ""
+  for (page, items) in replies {
+    fetch.supply(page, items) catch :wrong_page | :done { continue }
+    while fetch.next() is some(item) { output.add(item) }
+  }
+
+  expect output == "abc"
+}
+```
 
 What a fetch costs depends on what it knows:
 - Once told the length, it asks only for pages with a picked item, in the selection's order. Told
@@ -133,7 +155,7 @@ test "the last three of 1,000,003, in one request instead of 26" {
   fetch.guess_length(1_000_003)
 
   expect fetch.wanted_page() == 10_000
-  fetch.supply([1_000_000, 1_000_001, 1_000_002])
+  fetch.supply(10_000, [1_000_000, 1_000_001, 1_000_002])
   expect fetch.wanted_page() is none and fetch.next() == 1_000_000
 }
 ```
@@ -228,15 +250,16 @@ For a fetch, with any page size of 1 or more, and whatever the replies and guess
   has that page, it asks for the next.
 
 For a fetch that's given true replies, from a list that doesn't change:
-- It ends, refuses nothing and gives exactly the selection, whether or whenever it's told the length,
-  and whatever is guessed.
+- It never gives a wrong item, however late, often or out of order the replies come. If it's done, it
+  gives the whole selection.
+- Given one reply for each request, it ends, refuses nothing and gives exactly the selection, whether
+  or whenever it's told the length, and whatever is guessed.
 - One page confirms or rules out a guess that isn't ignored, or two if the guess is a multiple of the
   page size. If the guess was right, the search is then over.
 
-A false reply is caught only if it's too long, contradicts another, or comes when the fetch is done.
-Otherwise you can get the wrong items with no warning. Told that a list of 95 has 30 items, a fetch in
-pages of 10 gives 27 to 29 as the last three. And a page that you supply twice is taken the second time
-as the next page that's wanted, so supply just one reply for each request.
+A false reply for the awaited page, or a false length, is caught only if it's too long or contradicts
+another. Otherwise you can get the wrong items with no warning. Told that a list of 95 has 30 items, a
+fetch in pages of 10 gives 27 to 29 as the last three.
 
 ## What's only tested
 These are compared with a model that slices real lists, for every small request and for random chains:

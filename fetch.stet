@@ -2,14 +2,14 @@
 
 part of slices
 
-// Ask `wanted_page` what to get, give it that page's items with `supply`, and take what's ready
-// with `next`. Page p begins at position p times the page size.
+// Ask `wanted_page` what to get, give it that page's number and items with `supply`, and take
+// what's ready with `next`. Page p begins at position p times the page size.
 pub unique type Fetch<T: Owned> {
   slice: Slice,
   settles_at: Length?,
   pages: Pages,
   // The page that the caller is getting. A length or a guess that's given meanwhile can change
-  // which page is needed, but not which one the reply belongs to.
+  // which page is needed, but not which one is awaited.
   asked: Length? = none,
   // The latest guess at the length that wasn't ignored. It only chooses which page to ask for, and
   // stops mattering once `pages` rules it out or knows the length.
@@ -56,7 +56,7 @@ pub spec fn Fetch.open_guess(self) -> Length? {
   if @guess is some(length) and @allows(length) and not @knows_length() { length } else { none }
 }
 
-// The page that `supply` would take its items to be, or none if the fetch is done.
+// The only page that `supply` would accept, or none if the fetch is done.
 pub spec fn Fetch.awaited_page(self) -> Length? { @asked else @needed_page() }
 
 // It holds nothing, and isn't waiting for any page but that of the selection's next item.
@@ -126,26 +126,30 @@ pub fn Fetch.wanted_page(edit self) -> Length? {
   @asked
 }
 
-// Takes the items of the page that `wanted_page` last named. If they're refused, they're dropped
-// and nothing else changes.
-pub fn Fetch.supply(edit self, take items: List<T>) fails Refusal {
+// Takes a page's items. It has to be the page that `wanted_page` last named, or the one that it
+// would name if it hasn't been called since a page was accepted. If the items are refused, they're
+// dropped and nothing else changes.
+pub fn Fetch.supply(edit self, page: Int, take items: List<T>) fails Refusal {
   claim never panics except ["deep recursion"]
   claim terminates
   claim match (old self).awaited_page() {
     none => fails :done
+    some(awaited) if page != awaited => fails :wrong_page
     some(_) if (old items).size > @page_size() => fails :too_long
-    some(page) if not (old @pages).could_have(page, (old items).size) => fails :contradiction
-    some(page) => succeeds and @has_taken_page(old self, page, old items)
+    some(_) if not (old @pages).could_have(page, (old items).size) => fails :contradiction
+    some(_) => succeeds and @has_taken_page(old self, page, old items)
   }
 
-  claim if fails { identical(self, old self) }
+  claim if fails { identical(self, old self) } else { @asked is none }
   claim @guess == old @guess
 
   // Only a search leaves items held. Any other page's picked items are ready at once.
   claim (old self).is_searching() or not @is_searching()
   claim if (old self).is_direct() { @is_direct() }
 
-  page = @asked else @needed_page() else fail :done
+  awaited = @asked else @needed_page() else fail :done
+  if page != awaited { fail :wrong_page }
+
   spec before = @pages
   @pages.accept_page(page, items.size)
   @asked = none

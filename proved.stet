@@ -1,6 +1,7 @@
 // Laws about several calls, stated on real lists. This file is only here for its proofs.
 
 import ./core/numbers { Whole }
+import ./core/pages { count_on_page }
 import ./slices { Fetch, Length, PageSize, Reader, Slice, Step }
 
 // Combining any number of slices and picking once gives what picking with each in turn does.
@@ -95,7 +96,7 @@ pub fn fetch_in_pages(
     page = wanted else return (output, asked)
     if told_between.has(asked.size) { fetch.tell_length(items.size) }
     if guessed_between.get(asked.size) is some(some(guess)) { fetch.guess_length(guess) }
-    fetch.supply(page_of(items, page, page_size))
+    fetch.supply(page, page_of(items, page, page_size))
     asked.push(page)
 
     // It ends because it runs out of pages, and not because a list can't grow any longer.
@@ -126,7 +127,7 @@ pub fn fetch_in_any_order(
 
     match call {
       :ask => _ = fetch.wanted_page()
-      :reply(page) => fetch.supply(page_of(items, page, page_size)) catch _ {}
+      :reply(page) => fetch.supply(page, page_of(items, page, page_size)) catch _ {}
       :tell => fetch.tell_length(items.size)
       :guess(length) => fetch.guess_length(length)
       :next => if fetch.next() is some(ready) { output.push(ready) }
@@ -157,13 +158,15 @@ pub fn settle_guess(edit fetch: Fetch<Int>, items: [Int], page_size: PageSize, g
   claim if guess == items.size { fetch.knows_length() and not fetch.is_searching() }
 
   fetch.guess_length(guess)
-  if fetch.wanted_page() is some(page) { fetch.supply(page_of(items, page, page_size)) }
+  if fetch.wanted_page() is some(page) { fetch.supply(page, page_of(items, page, page_size)) }
   if guess % page_size == 0 and fetch.wanted_page() is some(page) {
-    fetch.supply(page_of(items, page, page_size))
+    fetch.supply(page, page_of(items, page, page_size))
   }
 }
 
 fn page_of(items: [Int], page: Int, page_size: PageSize) -> [Int] {
+  claim if page >= 0 { result.size == count_on_page(page, page_size, items.size) }
+
   if page < 0 { return [] }
   items[Int(min(i128(page) * page_size, items.size))..].first_items(page_size)
 }

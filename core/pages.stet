@@ -5,7 +5,7 @@ import ./positions { Length }
 pub type PageSize = Int where it >= 1
 
 // Why a page or a length wasn't accepted.
-pub type Refusal = too_long | contradiction | done
+pub type Refusal = too_long | contradiction | done | wrong_page
 
 pub Refusal is Shown {
   fn text(self) -> Text {
@@ -13,6 +13,7 @@ pub Refusal is Shown {
       :too_long => "the page has too many items"
       :contradiction => "no list could give this along with what was already accepted"
       :done => "the fetch is done"
+      :wrong_page => "the fetch is waiting for another page"
     }
   }
 }

@@ -13,7 +13,7 @@ fn get_page(page: Int) -> List<Text> {
 fn main() {
   var fetch = Fetch<Text>.new(Slice().last(3), page_size), requests = 0
   while fetch.wanted_page() is some(page) {
-    fetch.supply(get_page(page))
+    fetch.supply(page, get_page(page))
     requests += 1
     while fetch.next() is some(line) { Console.print(line) }
   }

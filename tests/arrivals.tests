@@ -7,7 +7,7 @@ import ./service { Service, take_ready }
 
 // Hands over what the list has on this page, whether or not the fetch is waiting for it.
 fn Service.deliver(self, edit fetch: Fetch<Int>, page: Int) -> Refusal? {
-  fetch.supply(@page(page)) catch refusal { return refusal }
+  fetch.supply(page, @page(page)) catch refusal { return refusal }
   none
 }
 
@@ -24,8 +24,74 @@ test "a late reply isn't taken for the page that was named since" {
   fetch.tell_length(100)
   expect fetch.wanted_page() == 9
 
-  _ = service.deliver(edit fetch, 0)
+  expect service.deliver(edit fetch, 0) == :wrong_page
+  expect service.deliver(edit fetch, 9) is none
+  expect take_ready(edit fetch) == [97, 98, 99] and fetch.wanted_page() is none
+}
+
+test "a late reply isn't taken for the page that a guess named" {
+  service = Service { length: 95 }
+  var fetch = Fetch<Int>.new(Slice().last(3), 10)
+  expect fetch.wanted_page() == 0
+  fetch.guess_length(95)
+  expect fetch.wanted_page() == 9
+
+  expect service.deliver(edit fetch, 0) == :wrong_page and fetch.held_count() == 0
+  expect service.deliver(edit fetch, 9) is none
+  expect take_ready(edit fetch) == [92, 93, 94]
+}
+
+test "a fetch waits for the page that it named, though a length makes it need another" {
+  service = Service { length: 100 }
+  var fetch = Fetch<Int>.new(Slice().last(3), 10)
+  expect fetch.wanted_page() == 0
+  fetch.tell_length(100)
+
+  expect service.deliver(edit fetch, 9) == :wrong_page
+  expect service.deliver(edit fetch, 0) is none
+  expect fetch.wanted_page() == 9
   expect service.finish(edit fetch) == [97, 98, 99]
+}
+
+test "if a length leaves nothing to fetch, it waits for that page until it's asked again" {
+  service = Service { length: 0 }
+  var fetch = Fetch<Int>.new(Slice().last(3), 10)
+  expect fetch.wanted_page() == 0
+  fetch.tell_length(0)
+  expect service.deliver(edit fetch, 1) == :wrong_page
+
+  if each(false, true) {
+    expect fetch.wanted_page() is none
+  } else {
+    expect service.deliver(edit fetch, 0) is none
+  }
+
+  expect service.deliver(edit fetch, each(0, 1)) == :done
+}
+
+test "a fetch that has named no page waits for the one that it would name" {
+  service = Service { length: 47 }
+  var fetch = Fetch<Int>.new(Slice().last(3), 10)
+  expect service.deliver(edit fetch, 4) == :wrong_page
+  expect fetch.supply(each(-1, Int.min_value(), Int.max_value()), []) fails :wrong_page
+  expect fetch.supply(1, List.filled(11, 0)) fails :wrong_page
+  expect fetch.supply(0, List.filled(11, 0)) fails :too_long
+  expect service.deliver(edit fetch, 0) is none
+
+  for page in [2, 6, 4] {
+    expect fetch.wanted_page() == page
+    expect service.deliver(edit fetch, page) is none
+  }
+
+  expect take_ready(edit fetch) == [44, 45, 46]
+}
+
+test "refusing a page doesn't name one" {
+  service = Service { length: 47 }
+  var fetch = Fetch<Int>.new(Slice().last(3), 10)
+  expect service.deliver(edit fetch, 4) == :wrong_page
+  fetch.guess_length(47)
+  expect service.deliver(edit fetch, 4) is none
 }
 
 test "a repeated reply isn't taken for the next page" {
@@ -34,8 +100,13 @@ test "a repeated reply isn't taken for the next page" {
   expect fetch.wanted_page() == 0
   expect service.deliver(edit fetch, 0) is none
 
-  _ = service.deliver(edit fetch, 0)
-  expect service.finish(edit fetch) == [0, 1, 2, 3, 4, 5, 6, 7]
+  expect service.deliver(edit fetch, 0) == :wrong_page
+  expect fetch.wanted_page() == 1
+  expect service.deliver(edit fetch, 0) == :wrong_page
+
+  for page in [1, 2] { expect service.deliver(edit fetch, page) is none }
+  expect take_ready(edit fetch) == [0, 1, 2, 3, 4, 5, 6, 7]
+  expect service.deliver(edit fetch, 2) == :done
 }
 
 test "true replies give just the selection, however late, often or out of order" (seed: u64) {

@@ -9,7 +9,7 @@ test "told the length at the start, each page's picked items are ready at once" 
   fetch.tell_length(95)
   for (page, item) in [(9, 94), (6, 64), (3, 34), (0, 4)] {
     expect fetch.wanted_page() == page
-    fetch.supply(service.page(page))
+    fetch.supply(page, service.page(page))
     expect fetch.held_count() == 0 and take_ready(edit fetch) == [item]
   }
 
@@ -72,7 +72,7 @@ test "a reply's length can be told before its page is supplied" {
   var fetch = Fetch<Int>.new(Slice().reversed(), 10), pages = List<Int>()
   while fetch.wanted_page() is some(page) {
     fetch.tell_length(service.length)
-    fetch.supply(service.page(page))
+    fetch.supply(page, service.page(page))
     pages.push(page)
   }
 
@@ -85,29 +85,30 @@ test "asking again after telling the length gives up the page that was asked for
   expect fetch.wanted_page() == 0
   fetch.tell_length(95)
   expect fetch.wanted_page() == 9
-  fetch.supply(numbers(90, 95))
+  fetch.supply(9, numbers(90, 95))
   expect take_ready(edit fetch) == [94] and fetch.wanted_page() is none
 }
 
-test "the three refusals can be told apart, and the caller can try again" {
+test "the four refusals can be told apart, and the caller can try again" {
   var fetch = Fetch<Int>.new(Slice(), 10)
   expect fetch.wanted_page() == 0
-  expect fetch.supply(numbers(0, 11)) fails :too_long
-  fetch.supply(numbers(0, 10))
+  expect fetch.supply(1, numbers(10, 20)) fails :wrong_page
+  expect fetch.supply(0, numbers(0, 11)) fails :too_long
+  fetch.supply(0, numbers(0, 10))
 
   expect fetch.tell_length(9) fails :contradiction
   fetch.tell_length(25)
   fetch.tell_length(25)
   expect fetch.tell_length(26) fails :contradiction
 
-  expect fetch.supply(numbers(10, 14)) fails :contradiction
+  expect fetch.supply(1, numbers(10, 14)) fails :contradiction
   expect fetch.wanted_page() == 1
-  fetch.supply(numbers(10, 20))
+  fetch.supply(1, numbers(10, 20))
   expect fetch.wanted_page() == 2
-  fetch.supply(numbers(20, 25))
+  fetch.supply(2, numbers(20, 25))
   expect take_ready(edit fetch) == numbers(0, 25)
 
-  expect fetch.supply(numbers(0, each(0, 5, 11))) fails :done
+  expect fetch.supply(each(-1, 2, 3), numbers(0, each(0, 5, 11))) fails :done
   expect fetch.tell_length(24) fails :contradiction
   fetch.tell_length(25)
   expect fetch.wanted_page() is none and fetch.next() is none

@@ -56,18 +56,18 @@ test "a told length overrules a guess" {
   expect outcome == Outcome { pages: [9], items: [92, 93, 94] }
 }
 
-test "items belong to the page that was asked for before the guess" {
+test "the page that was asked for before a guess is still accepted" {
   service = Service { length: 47 }
   var fetch = Fetch<Int>.new(Slice().last(3), 10)
   expect fetch.wanted_page() == 0
-  fetch.supply(service.page(0))
+  fetch.supply(0, service.page(0))
   fetch.guess_length(7)
   expect fetch.wanted_page() == 2
 
   fetch.guess_length(47)
-  fetch.supply(service.page(2))
+  fetch.supply(2, service.page(2))
   expect fetch.wanted_page() == 4
-  fetch.supply(service.page(4))
+  fetch.supply(4, service.page(4))
   expect fetch.wanted_page() is none and take_ready(edit fetch) == [44, 45, 46]
 }
 

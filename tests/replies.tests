@@ -5,8 +5,8 @@ import slices { Fetch, PageSize, Refusal }
 import ./model { Request, combined, picked_in_turn, random_chain, settling_length }
 import ./service { Service, take_ready }
 
-fn refusal_of_page(edit fetch: Fetch<Int>, items: List<Int>) -> Refusal? {
-  fetch.supply(items) catch refusal { return refusal }
+fn refusal_of_page(edit fetch: Fetch<Int>, page: Int, items: List<Int>) -> Refusal? {
+  fetch.supply(page, items) catch refusal { return refusal }
   none
 }
 
@@ -42,16 +42,19 @@ test "a reply is refused just if no list fits it, and then changes nothing" (see
       items =
         List.filled_by(drawn, offset => page * page_size + offset).filter(item => item < reach)
       fitting = lengths.filter(length => Service { length, page_size }.page(page) == items)
-      refusal = refusal_of_page(edit fetch, items)
+      other = page + rng.below(7) - 3
+      if other != page { expect fetch.supply(other, items) fails :wrong_page }
+
+      refusal = refusal_of_page(edit fetch, page, items)
       if fitting.is_empty() {
         expect refusal == if items.size > page_size { :too_long } else { :contradiction }
       } else {
         expect refusal is none
-        twin.supply(items)
+        twin.supply(page, items)
         lengths = fitting
       }
     } else {
-      expect refusal_of_page(edit fetch, List.filled(rng.below(page_size + 2), 0)) == :done
+      expect fetch.supply(rng.below(9) - 1, List.filled(rng.below(page_size + 2), 0)) fails :done
       expect lengths.all(length => picked_in_turn(requests, length) == output)
     }
 
@@ -114,30 +117,31 @@ test "a guess names the next page until it's forgotten, and an ignored one chang
     }
 
     if rng.below(4) == 0 {
-      expect fetch.supply(List.filled(page_size + 1, 0)) fails :too_long
+      expect fetch.supply(page, List.filled(page_size + 1, 0)) fails :too_long
     }
 
     if rng.below(4) == 0 { expect fetch.tell_length(-1) fails :contradiction }
-    fetch.supply(service.page(page))
-    twin.supply(service.page(page))
+    fetch.supply(page, service.page(page))
+    twin.supply(page, service.page(page))
     search.accept(page, service.page(page).size)
   }
 
   expect take_ready(edit fetch) == picked_in_turn(requests, service.length)
 }
 
-type Call = ask | supply(u8) | supply_full | tell(Int) | guess(Int)
+type Call = ask | supply(u8) | supply_full | supply_page(Int, u8) | tell(Int) | guess(Int)
 
 test "no replies make a fetch panic" (
   requests: List<Request>,
   page_size: PageSize,
   calls: List<Call>,
 ) {
-  var fetch = Fetch<Int>.new(combined(requests), page_size), supplied = 0
+  var fetch = Fetch<Int>.new(combined(requests), page_size), named: Int? = none, supplied = 0
   for call in calls {
-    count = match call {
+    (page, count) = match call {
       :ask => {
-        if fetch.wanted_page() is some(page) { expect page.checked_mul(page_size) is not none }
+        named = fetch.wanted_page()
+        if named is some(number) { expect number.checked_mul(page_size) is not none }
         continue
       }
       :tell(length) => {
@@ -148,11 +152,15 @@ test "no replies make a fetch panic" (
         fetch.guess_length(length)
         continue
       }
-      :supply(size) => Int(size)
-      :supply_full => min(page_size, 1000)
+      :supply(size) => (named else fetch.wanted_page() else 0, Int(size))
+      :supply_full => (named else fetch.wanted_page() else 0, min(page_size, 1000))
+      :supply_page(number, size) => (number, Int(size))
     }
 
-    if refusal_of_page(edit fetch, List.filled(count, 0)) is none { supplied += count }
+    if refusal_of_page(edit fetch, page, List.filled(count, 0)) is none {
+      named = none
+      supplied += count
+    }
   }
 
   expect fetch.held_count() + take_ready(edit fetch).size <= supplied

@@ -81,7 +81,7 @@ test "a fetch keeps as many items as it says, even if they can't be copied" (
   var fetch = Fetch<Item>.new(combined(random_chain(seed)), service.page_size), supplied = 0
   while fetch.wanted_page() is some(page) {
     positions = service.page(page)
-    fetch.supply(positions.map(position => Item { position }))
+    fetch.supply(page, positions.map(position => Item { position }))
     supplied += positions.size
     while fetch.next() is not none {}
     expect fetch.held_count() == supplied - Bin.dropped

@@ -30,7 +30,7 @@ pub fn Service.fetch(
     if tells_after == outcome.pages.size { fetch.tell_length(@length) }
     outcome.items += take_ready(edit fetch)
     page = fetch.wanted_page() else break
-    fetch.supply(@page(page))
+    fetch.supply(page, @page(page))
     outcome.pages.push(page)
     outcome.most_held = max(outcome.most_held, fetch.held_count())
   }
