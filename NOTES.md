@@ -1,6 +1,9 @@
 # Notes
 
 ## Open questions
+- Does rule 12 cover a late reply to an earlier request for the same page? It's taken not to. If page 0
+  was read when a log had 5 items, and comes after page 1 has shown that there are 12, accepting it would
+  lose items. It's refused as a contradiction, and page 0 is accepted once it's read again.
 - The ticket calls a guess right if its page has as many items as the guess puts there. But if the
   guess is a multiple of the page size, that page is full, as it is in any longer list. Trusting it
   would give 27 to 29 as the last three of 95 items, for a guess of 30, against rule 5. Is one more
@@ -29,6 +32,8 @@
     often or out of order the replies come.
 11. If I supply one reply for each request, I'm asked for the same pages as before a reply carried its
     page's number.
+12. If my list only grows at the back and I never tell its length, no page that I'm asked for is
+    refused, and a finished fetch gives the selection at some length from its first to its last.
 
 ## Other rules
 - An end that's out of range, and the start of a backward slice, mean what they do in Python.

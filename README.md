@@ -78,13 +78,22 @@ test "the last three of a million, in 27 requests" {
     fetch.supply(page, get_page(page))
     requests += 1
 
-    // If the reply gives the list's length, pass it to `fetch.tell_length` here.
+    // If the reply gives the list's length, pass it to `fetch.guess_length` here.
+    // Use `fetch.tell_length` only if the list won't change.
     while fetch.next() is some(item) { output.push(item) }
   }
 
   expect output == [999_997, 999_998, 999_999] and requests == 27
 }
 ```
+
+If the list might change while you fetch it:
+- **Tell the length only for a list that won't change.** If you tell 95 and a 96th item arrives, the last
+  page is refused as a contradiction, however often you get it again.
+- **If it may grow at the back, give the length as a guess.** Then no page that you're asked for is
+  refused, and a finished fetch gives the selection at some length from the list's first to its last.
+- **Any other change can repeat or miss items unnoticed,** such as adding one at the front, or removing
+  one.
 
 Pages are numbered from 0, and page `p` begins at position `p * page_size`. A page is short or empty
 where the list ends, and empty after that. A page size below 1 is a caller's mistake, and panics, so
@@ -94,7 +103,7 @@ check one from outside with `PageSize.of(k)`.
 |-|-|
 | `wanted_page()` | Names the page to get, or returns none if the fetch is done. |
 | `supply(page, items)` | Takes a reply, with the number of the page that it's for. Any Int will do. |
-| `tell_length(n)` | Takes the list's length, at any time, even between those two calls. It can make items ready. |
+| `tell_length(n)` | Takes the length of a list that won't change, at any time, even between those two calls. It can make items ready. |
 | `guess_length(n)` | Takes a guess at the length, also at any time. It's never refused. See below. |
 | `next()` | Returns the selection's next item, if that's ready. |
 | `held_count()` | How many items it has that aren't ready. |
@@ -103,7 +112,7 @@ A fetch waits for the page that `wanted_page()` last named, even if a length or 
 since. If it has named none since it last accepted a page, it waits for the one that it would name.
 
 `supply` and `tell_length` fail with a `Refusal`, the first of these that applies. Refused items are
-dropped, and the fetch stays as it was, so you can try again.
+dropped, and the fetch stays as it was.
 
 | Refusal | Why |
 |-|-|
@@ -129,6 +138,10 @@ test "a reply that a retry brings twice is dropped" {
   expect output == "abc"
 }
 ```
+
+After `:too_long` or `:contradiction`, trying again helps only if the refused reply was the one at fault.
+A fetch never takes back a page or a length that it accepted. If one of those was false or is out of
+date, you need a new fetch.
 
 What a fetch costs depends on what it knows:
 - Once told the length, it asks only for pages with a picked item, in the selection's order. Told
@@ -257,6 +270,11 @@ For a fetch that's given true replies, from a list that doesn't change:
 - One page confirms or rules out a guess that isn't ignored, or two if the guess is a multiple of the
   page size. If the guess was right, the search is then over.
 
+For a fetch that's never told the length, from a list that only grows at the back, whatever is guessed:
+- No page is refused, if you read it from the list after you're asked for it and supply it once.
+- If that fetch finishes, it gives the selection at some length from the list's first to its last. It
+  may never finish if the list keeps growing.
+
 A false reply for the awaited page, or a false length, is caught only if it's too long or contradicts
 another. Otherwise you can get the wrong items with no warning. Told that a list of 95 has 30 items, a
 fetch in pages of 10 gives 27 to 29 as the last three.
@@ -274,6 +292,8 @@ These are compared with a model that slices real lists, for every small request 
   are tested too.
 - That a fetch with no hold-back stops at the first short page, and that a fetch's `held_count()` is the
   number of items still alive in it.
+- That a finished fetch of a growing list also gives the selection at such a length if some of its replies
+  were read before they were asked for.
 - That the formulas in a slice's text give the positions that it picks.
 
 The number of cases, the text's exact spelling, and the order in which a search with no guess asks for

@@ -38,6 +38,8 @@ pub spec fn Fetch.accepted_pages(self) -> SpecSet<Int> { @pages.accepted }
 // A list of this length could have given all the replies that were accepted.
 pub spec fn Fetch.allows(self, length: Int) -> Bool { @pages.allows(length) }
 
+pub spec fn Fetch.longest_allowed(self) -> Int { @pages.longest }
+
 // The items of the accepted pages, by position.
 pub spec fn Fetch.supplied(self) -> SpecMap<Int, T> { @stock.input }
 
@@ -102,8 +104,9 @@ pub fn Fetch.wanted_page(edit self) -> Length? {
   // A page that was accepted is never asked for again.
   claim if result is some(page) { not @accepted_pages().has(page) }
 
-  // Nor is one that begins too far on for an Int, or for the slice to depend on it.
-  claim if result is some(page) { page * @page_size() < Int.max_value() }
+  // Nor is one that begins too far on for an Int, for the list to reach it, or for the slice to
+  // depend on it.
+  claim if result is some(page) { page * @page_size() < @longest_allowed() <= Int.max_value() }
   claim if result is some(page) and @slice.settles_at() returns some(settled) {
     page * @page_size() < settled
   }

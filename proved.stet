@@ -147,6 +147,55 @@ pub fn fetch_in_any_order(
   (output, is_done)
 }
 
+// One request to a log, which grows by `growth` items before the page is read. There may be a guess
+// before asking, and another between asking and supplying.
+pub data Round { growth: Size, guess_before: Int?, guess_between: Int? }
+
+// If a log only grows at the back and its length is never told, no page that's asked for is
+// refused, and a finished fetch gives the selection at some length from the log's first to its
+// last. The log is the start of `items`. Returns the output and that last length, or none if the
+// rounds run out first.
+pub fn fetch_while_growing(
+  slice: Slice,
+  items: [Int],
+  page_size: PageSize,
+  first_length: Size,
+  rounds: [Round],
+) -> (List<Int>, Size)? {
+  proved require first_length <= items.size
+  claim never panics except ["deep recursion"]
+  claim succeeds
+  claim if succeeds and result is some((output, last_length)) {
+    any length in first_length..=last_length { slice.selects(output, items[..length]) }
+  }
+
+  var fetch = Fetch<Int>.new(slice, page_size), output = List<Int>(), length = first_length
+  for round in rounds {
+    invariant first_length <= length <= items.size
+    invariant is_following(fetch, slice, items, page_size, first_length, length)
+    invariant has_given_at_any_length(fetch, output, items)
+
+    if round.guess_before is some(guess) { fetch.guess_length(guess) }
+    wanted = fetch.wanted_page()
+    while fetch.next() is some(ready) { output.push(ready) }
+
+    page = wanted else {
+      spec seen = min(length, fetch.longest_allowed())
+      prove slice.selects(output, items[..seen])
+      return (output, length)
+    }
+
+    if round.guess_between is some(guess) { fetch.guess_length(guess) }
+    length = min(length + round.growth, items.size)
+    spec end = fetch.longest_allowed()
+    prove fetch.allows(min(length, end))
+    prove count_on_page(page, page_size, min(length, end)) == count_on_page(page, page_size, length)
+    fetch.supply(page, page_of(items[..length], page, page_size))
+  }
+
+  none
+}
+
 // Whatever a fetch has accepted so far, one more page settles a guess that isn't ignored, or two if
 // it's a multiple of the page size. A right guess then leaves nothing to search for.
 pub fn settle_guess(edit fetch: Fetch<Int>, items: [Int], page_size: PageSize, guess: Int) {
@@ -191,6 +240,37 @@ spec fn is_fetching(fetch: Fetch<Int>, slice: Slice, items: [Int], page_size: In
 spec fn has_given(fetch: Fetch<Int>, output: [Int], items: [Int]) -> Bool {
   output.size == fetch.handed_count() and every index in 0..output.size {
     output.get(index) == items.get(fetch.applied_slice().position_at(items.size, index))
+  }
+}
+
+// The accepted pages fit the log as it is now, or as it was at some time since its first length. In
+// that case, the fetch saw it end in an accepted page or between two pages, so all the pages that
+// it can still ask for were already full.
+spec fn is_following(
+  fetch: Fetch<Int>,
+  slice: Slice,
+  items: [Int],
+  page_size: PageSize,
+  first_length: Int,
+  length: Int,
+) -> Bool {
+  end = fetch.longest_allowed()
+  fetch.applied_slice() == slice
+    and fetch.page_size() == page_size
+    and first_length <= end
+    and fetch.allows(min(length, end))
+    and (end >= items.size or end % page_size == 0 or fetch.accepted_pages().has(end / page_size))
+    and every position: Int {
+      not fetch.supplied().has(position) or fetch.supplied().get(position) == items.get(position)
+    }
+}
+
+spec fn has_given_at_any_length(fetch: Fetch<Int>, output: [Int], items: [Int]) -> Bool {
+  output.size == fetch.handed_count() and every length: Length {
+    not fetch.allows(length) or every index in 0..output.size {
+      position = fetch.applied_slice().position_at(length, index)
+      0 <= position < length and output.get(index) == items.get(position)
+    }
   }
 }
 

@@ -1,0 +1,79 @@
+// Lists that change during a fetch.
+
+import random
+import slices { Fetch, Slice }
+import ./model { combined, picked_in_turn, random_chain }
+import ./service { Service, take_ready }
+
+test "a log that grows past a guess gives its new last three" {
+  var fetch = Fetch<Int>.new(Slice().last(3), 10)
+  fetch.supply(0, Service { length: 95 }.page(0))
+  fetch.guess_length(95)
+
+  expect fetch.wanted_page() == 9
+  fetch.supply(9, Service { length: 96 }.page(9))
+  expect take_ready(edit fetch) == [93, 94, 95] and fetch.wanted_page() is none
+}
+
+test "a log that grows past a told length has its last page refused each time" {
+  var fetch = Fetch<Int>.new(Slice().last(3), 10)
+  fetch.supply(0, Service { length: 95 }.page(0))
+  fetch.tell_length(95)
+
+  for _ in 0..3 {
+    expect fetch.wanted_page() == 9
+    expect fetch.supply(9, Service { length: 96 }.page(9)) fails :contradiction
+  }
+}
+
+test "a reply from before the log grew can be refused, and asking again mends that" {
+  var fetch = Fetch<Int>.new(Slice().reversed(), 10)
+  expect fetch.wanted_page() == 0
+  late = Service { length: 5 }.page(0)
+
+  fetch.guess_length(12)
+  expect fetch.wanted_page() == 1
+  fetch.supply(1, Service { length: 12 }.page(1))
+
+  expect fetch.wanted_page() == 0
+  expect fetch.supply(0, late) fails :contradiction
+  fetch.supply(0, Service { length: 12 }.page(0))
+  expect take_ready(edit fetch) == List.filled_by(12, index => 11 - index)
+}
+
+test "a growing log's pages are all accepted, and give the selection at a length that it had" (
+  seed: u64,
+) {
+  var rng = random.new(seed)
+  (requests, page_size, first) = (random_chain(seed), each(1..=5), rng.below(40))
+
+  // It stops growing in the end, since a fetch of all of it could otherwise go on forever.
+  last = first + rng.below(40)
+  var fetch = Fetch<Int>.new(combined(requests), page_size), length = first, output = List<Int>()
+  while fetch.wanted_page() is some(page) {
+    length = min(length + rng.below(2 * page_size), last)
+    if rng.below(4) == 0 { fetch.guess_length(length + rng.below(3) - 1) }
+    fetch.supply(page, Service { length, page_size }.page(page))
+    output += take_ready(edit fetch)
+  }
+
+  expect any between in first..=length { picked_in_turn(requests, between) == output }
+}
+
+test "replies from any time in a log's growth give the selection at a length that it had" (
+  seed: u64,
+) {
+  var rng = random.new(seed)
+  (requests, page_size, first) = (random_chain(seed), each(1..=5), rng.below(40))
+  last = first + rng.below(40)
+  var fetch = Fetch<Int>.new(combined(requests), page_size)
+  while fetch.wanted_page() is some(page) {
+    earlier = Service { length: first + rng.below(last - first + 1), page_size }
+    fetch.supply(page, earlier.page(page)) catch :contradiction {
+      fetch.supply(page, Service { length: last, page_size }.page(page))
+    }
+  }
+
+  output = take_ready(edit fetch)
+  expect any between in first..=last { picked_in_turn(requests, between) == output }
+}
