@@ -95,6 +95,11 @@ If the list might change while you fetch it:
 - **Any other change can repeat or miss items unnoticed,** such as adding one at the front, or removing
   one.
 
+**The page size has to be the one that the service really uses,** since a short page ends the list. If you
+ask for pages of 500 from a list of 1,000, and the service sends 100 at most, you get only the first 100
+items, with no warning. Had you told the length first, that page would be refused as a contradiction. A
+wrong page size can also give you the wrong items, or get pages refused as too long.
+
 Pages are numbered from 0, and page `p` begins at position `p * page_size`. A page is short or empty
 where the list ends, and empty after that. A page size below 1 is a caller's mistake, and panics, so
 check one from outside with `PageSize.of(k)`.

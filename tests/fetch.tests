@@ -114,6 +114,17 @@ test "the four refusals can be told apart, and the caller can try again" {
   expect fetch.wanted_page() is none and fetch.next() is none
 }
 
+test "a service that caps its pages seems to have a short list, unless the length was told" {
+  capped = Service { length: 1000, page_size: 100 }
+  var fetch = Fetch<Int>.new(Slice(), 500)
+  fetch.supply(0, capped.page(0))
+  expect take_ready(edit fetch) == numbers(0, 100) and fetch.wanted_page() is none
+
+  var told = Fetch<Int>.new(Slice(), 500)
+  told.tell_length(1000)
+  expect told.supply(0, capped.page(0)) fails :contradiction
+}
+
 test "the longest lists work" {
   length = Int.max_value() - each(0..12)
   service = Service { length, page_size: each(1, 2, 7, 10) }
