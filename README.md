@@ -198,7 +198,10 @@ remainders. This is `Slice().drop_first(1).step_by(2).last(3).reversed()`, where
     6 <= n: first n - 1 - n % 2, step -2, count 3
 
 Large ends and steps need no more cases than small ones, and resolving a short chain takes 100 to
-250 ns at any length. But a long chain can grow in two ways:
+250 ns at any length. But a long chain can grow in three ways:
+- Even plain requests can each add a case, and then chaining them one at a time takes quadratic time.
+  4,000 requests like `first(1_000_000).last(999_999).first(999_998)` take about 5 seconds. Joined in
+  halves, as below, they take under 0.1.
 - A request adds a few cases at most, until the chain has one like `[-a:b]`, whose count rises and then
   falls. A chain of those can pick and unpick items twice as often with each request, and then its
   cases double too. Twenty requests can make 1.5 million cases.
@@ -208,6 +211,28 @@ Large ends and steps need no more cases than small ones, and resolving a short c
 So if strangers send the requests, limit how many a slice may have, and also check `case_count()` after
 each. With limits of 100 requests and 1,000 cases, the slowest chains that were tried took about a
 second.
+
+To join requests in halves, make a slice of each, and combine those with `then`. It picks the same items.
+
+```stet
+import local/slices { Slice }
+
+fn joined(requests: [Slice]) -> Slice {
+  if requests.size <= 1 { return requests.first() else Slice() }
+  half = requests.size / 2
+  joined(requests[..half]).then(joined(requests[half..]))
+}
+
+test "4,000 requests, joined in halves" {
+  requests = List.filled_by(4000, index => {
+    count = 1_000_000 - index
+    if index % 2 == 0 { Slice().first(count) } else { Slice().last(count) }
+  })
+
+  picked = joined(requests).resolve(2_000_000)
+  expect picked.first == 2000 and picked.count == 996_001
+}
+```
 
 ## How much to hold back
 `hold_back()` counts items, so the last three of every thousandth need room for 3. The number is
