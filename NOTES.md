@@ -4,14 +4,6 @@
 - Does rule 12 cover a late reply to an earlier request for the same page? It's taken not to. If page 0
   was read when a log had 5 items, and comes after page 1 has shown that there are 12, accepting it would
   lose items. It's refused as a contradiction, and page 0 is accepted once it's read again.
-- The ticket calls a guess right if its page has as many items as the guess puts there. But if the
-  guess is a multiple of the page size, that page is full, as it is in any longer list. Trusting it
-  would give 27 to 29 as the last three of 95 items, for a guess of 30, against rule 5. Is one more
-  request acceptable? The fetch asks for the page after it too, and the guess is right if that's empty.
-  It skips either page if that was already accepted (rule 6).
-- The ticket ignores every guess for a slice that settles, and also says that a right guess spares the
-  search. So should "the first million, reversed" use a right guess of 35? It's ignored, and the fetch
-  searches as it would with none.
 
 ## Rules that must always hold
 1. However long my data is, a combined slice picks exactly the positions that its steps would pick
@@ -59,4 +51,8 @@
   knows the selection, it drops those that aren't picked.
 - A guess is forgotten as soon as any accepted page rules it out, even one that was asked for before
   the guess. The guess that it replaced doesn't come back.
+- A guess that's a multiple of the page size also needs the page after its last, and is right if that's
+  empty. Neither page is asked for if it was already accepted.
+- A slice that settles ignores even a right guess. So "the first million, reversed" searches a list of 35
+  as it would with none.
 - A slice that settles only beyond the largest Int takes guesses, like any whose `settles_at()` is none.

@@ -85,6 +85,11 @@ test "a slice that settles, or holds nothing back, ignores a guess" {
   expect settling.pages == [2, 1, 0] and settling.items == List.filled_by(25, index => 24 - index)
 }
 
+test "a slice that settles ignores even a right guess" {
+  (service, slice) = (Service { length: 35 }, Slice().first(1_000_000).reversed())
+  expect service.guessing(slice, [35]) == service.fetch(slice)
+}
+
 test "a slice that settles only beyond the largest Int takes a guess" {
   slice = Slice().drop_first(1).first(Int.max_value()).last(1)
   expect slice.is_independent_of_length() and slice.settles_at() is none
