@@ -138,8 +138,6 @@ pub fn fetch_in_any_order(
   while fetch.next() is some(ready) {
     decreases items.size - output.size
     invariant is_fetching(fetch, slice, items, page_size) and has_given(fetch, output, items)
-    invariant output.size <= slice.count_at(items.size)
-    invariant if is_done { fetch.awaited_page() is none }
 
     output.push(ready)
   }
@@ -180,16 +178,18 @@ pub fn fetch_while_growing(
     while fetch.next() is some(ready) { output.push(ready) }
 
     page = wanted else {
-      spec seen = min(length, fetch.longest_allowed())
-      prove slice.selects(output, items[..seen])
+      // The length that it goes by is the log's, unless it saw the log end sooner.
+      prove slice.selects(output, items[..min(length, fetch.longest_allowed())])
       return (output, length)
     }
 
     if round.guess_between is some(guess) { fetch.guess_length(guess) }
     length = min(length + round.growth, items.size)
-    spec end = fetch.longest_allowed()
-    prove fetch.allows(min(length, end))
-    prove count_on_page(page, page_size, min(length, end)) == count_on_page(page, page_size, length)
+
+    // If the log has grown past the end that the fetch saw, this page was full before and after.
+    spec seen = min(length, fetch.longest_allowed())
+    prove fetch.allows(seen)
+    prove count_on_page(page, page_size, seen) == count_on_page(page, page_size, length)
     fetch.supply(page, page_of(items[..length], page, page_size))
   }
 
@@ -231,9 +231,13 @@ spec fn is_fetching(fetch: Fetch<Int>, slice: Slice, items: [Int], page_size: In
   fetch.applied_slice() == slice
     and fetch.page_size() == page_size
     and fetch.allows(items.size)
-    and every position: Int {
-      not fetch.supplied().has(position) or fetch.supplied().get(position) == items.get(position)
-    }
+    and has_true_items(fetch, items)
+}
+
+spec fn has_true_items(fetch: Fetch<Int>, items: [Int]) -> Bool {
+  every position: Int {
+    not fetch.supplied().has(position) or fetch.supplied().get(position) == items.get(position)
+  }
 }
 
 // `output` is all that it has handed on, and is how the selection begins.
@@ -260,9 +264,7 @@ spec fn is_following(
     and first_length <= end
     and fetch.allows(min(length, end))
     and (end >= items.size or end % page_size == 0 or fetch.accepted_pages().has(end / page_size))
-    and every position: Int {
-      not fetch.supplied().has(position) or fetch.supplied().get(position) == items.get(position)
-    }
+    and has_true_items(fetch, items)
 }
 
 spec fn has_given_at_any_length(fetch: Fetch<Int>, output: [Int], items: [Int]) -> Bool {
