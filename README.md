@@ -78,7 +78,7 @@ test "the last three of a million, in 27 requests" {
     fetch.supply(page, get_page(page))
     requests += 1
 
-    // If the reply gives the list's length, pass it to `fetch.guess_length` here.
+    // If the first reply gives the list's length, pass it to `fetch.guess_length` here.
     // Use `fetch.tell_length` only if the list won't change.
     while fetch.next() is some(item) { output.push(item) }
   }
@@ -88,10 +88,11 @@ test "the last three of a million, in 27 requests" {
 ```
 
 If the list might change while you fetch it:
-- **Tell the length only for a list that won't change.** If you tell 95 and a 96th item arrives, the last
-  page is refused as a contradiction, however often you get it again.
+- **Tell the length only for a list that won't change.** If you tell 95 in pages of 10, and a 96th
+  item arrives, page 9 is refused as a contradiction, however often you get it again.
 - **If it may grow at the back, give the length as a guess.** Then no page that you're asked for is
   refused, and a finished fetch gives the selection at some length from the list's first to its last.
+  Guess just once, since a new guess from every reply can chase a fast-growing list's end forever.
 - **Any other change can repeat or miss items unnoticed,** such as adding one at the front, or removing
   one.
 

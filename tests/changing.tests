@@ -15,6 +15,25 @@ test "a log that grows past a guess gives its new last three" {
   expect take_ready(edit fetch) == [93, 94, 95] and fetch.wanted_page() is none
 }
 
+// Seeks the last three of a log that grows by a page with each request, for up to 100 requests. The
+// length in each of the first `guess_count` replies is given as a guess.
+fn requests_to_catch_up(guess_count: Size) -> Size {
+  var fetch = Fetch<Int>.new(Slice().last(3), 10), requests = 0
+  while requests < 100 and fetch.wanted_page() is some(page) {
+    service = Service { length: 95 + 10 * requests }
+    fetch.supply(page, service.page(page))
+    if requests < guess_count { fetch.guess_length(service.length) }
+    requests += 1
+  }
+
+  requests
+}
+
+test "a search overtakes a growing log after one guess, but not with a guess from every reply" {
+  expect requests_to_catch_up(guess_count: 1) == 7
+  expect requests_to_catch_up(guess_count: 100) == 100
+}
+
 test "a log that grows past a told length has its last page refused each time" {
   var fetch = Fetch<Int>.new(Slice().last(3), 10)
   fetch.supply(0, Service { length: 95 }.page(0))
