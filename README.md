@@ -127,8 +127,9 @@ dropped, and the fetch stays as it was.
 | `:too_long` | The page has more than `page_size` items. |
 | `:contradiction` | No list could give this page or length along with those already accepted. |
 
-A reply that comes late, twice or out of order is refused as `:wrong_page`, or as `:done`. You can drop
-it and carry on, since the fetch asks for any page that it still needs.
+A reply that comes late, twice or out of order is refused as `:wrong_page` or `:done`, unless the fetch
+is waiting for that page. You can drop it and carry on, since the fetch asks for any page that it still
+needs.
 
 ```stet
 import local/slices { Fetch, Slice }
@@ -296,13 +297,13 @@ For a fetch, with any page size of 1 or more, and whatever the replies and guess
 For a fetch that's given true replies, from a list that doesn't change:
 - It never gives a wrong item, however late, often or out of order the replies come. If it's done, it
   gives the whole selection.
-- Given one reply for each request, it ends, refuses nothing and gives exactly the selection, whether
-  or whenever it's told the length, and whatever is guessed.
+- If you supply each page that it names, once and before you ask again, it ends, refuses nothing and
+  gives exactly the selection, whether or whenever it's told the length, and whatever is guessed.
 - One page confirms or rules out a guess that isn't ignored, or two if the guess is a multiple of the
   page size. If the guess was right, the search is then over.
 
 For a fetch that's never told the length, from a list that only grows at the back, whatever is guessed:
-- No page is refused, if you read it from the list after you're asked for it and supply it once.
+- No page is refused, if you read each one after it's named, and supply it once, before you ask again.
 - If that fetch finishes, it gives the selection at some length from the list's first to its last. It
   may never finish if the list keeps growing.
 
@@ -323,8 +324,8 @@ These are compared with a model that slices real lists, for every small request 
   are tested too.
 - That a fetch with no hold-back stops at the first short page, and that a fetch's `held_count()` is the
   number of items still alive in it.
-- That a finished fetch of a growing list also gives the selection at such a length if some of its replies
-  were read before they were asked for.
+- That a finished fetch of a growing list gives the selection at some length from its first to its last,
+  even if some pages were read before they were named.
 - That the formulas in a slice's text give the positions that it picks.
 
 The number of cases, the text's exact spelling, and the order in which a search with no guess asks for
