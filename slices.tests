@@ -73,6 +73,14 @@ test "a slice shows its cases" {
   ]
 }
 
+test "a chain shows a line for each case, and no more" {
+  expect "{Slice().drop_first(1).step_by(2).last(3).reversed()}".split('\n').list() == [
+    "0 <= n < 2: nothing",
+    "2 <= n < 6: first n - 1 - n % 2, step -2, count n / 2",
+    "6 <= n: first n - 1 - n % 2, step -2, count 3",
+  ]
+}
+
 test "a start is shown with its remainders" {
   expect "{Slice(step: 10).reversed()}".ends_with(
     "first n - 1 - (n + 9) % 10, step -10, count (n + 9) / 10"

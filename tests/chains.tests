@@ -70,3 +70,19 @@ test "two hundred halvings from alternate ends" {
   requests = List.filled(200, Request { step: -2 })
   expect agrees_up_to(100, combined(requests), requests)
 }
+
+fn joined_in_halves(requests: [Slice]) -> Slice {
+  if requests is [only] { return only }
+  half = requests.size / 2
+  joined_in_halves(requests[..half]).then(joined_in_halves(requests[half..]))
+}
+
+test "four thousand trims from alternate ends, joined in halves" {
+  requests = List.filled_by(4000, index => {
+    count = 1_000_000 - index
+    if index % 2 == 0 { Slice().first(count) } else { Slice().last(count) }
+  })
+
+  picked = joined_in_halves(requests).resolve(2_000_000)
+  expect picked.first == 2000 and picked.step == 1 and picked.count == 996_001
+}

@@ -96,3 +96,14 @@ test "replies from any time in a log's growth give the selection at a length tha
   output = take_ready(edit fetch)
   expect any between in first..=last { picked_in_turn(requests, between) == output }
 }
+
+test "an item that's put in front makes another come twice, unnoticed" {
+  var list: List<Int> = [7, 6, 5, 4, 3, 2, 1], fetch = Fetch<Int>.new(Slice().first(6), 3)
+  expect fetch.wanted_page() == 0
+  fetch.supply(0, list[..3])
+  list.insert(0, 8)
+
+  expect fetch.wanted_page() == 1
+  fetch.supply(1, list[3..6])
+  expect take_ready(edit fetch) == [7, 6, 5, 5, 4, 3] and fetch.wanted_page() is none
+}

@@ -1,4 +1,4 @@
-import slices { Fetch, Slice }
+import slices { Fetch, Refusal, Slice }
 import ./service { Outcome, Service, take_ready }
 
 fn numbers(from: Int, end: Int) -> List<Int> { List.filled_by(end - from, offset => from + offset) }
@@ -112,6 +112,21 @@ test "the four refusals can be told apart, and the caller can try again" {
   expect fetch.tell_length(24) fails :contradiction
   fetch.tell_length(25)
   expect fetch.wanted_page() is none and fetch.next() is none
+}
+
+test "each refusal has its own text" {
+  expect "{Refusal.done}" == "the fetch is done"
+  expect "{Refusal.wrong_page}" == "the fetch is waiting for another page"
+  expect "{Refusal.too_long}" == "the page has too many items"
+  expect "{Refusal.contradiction}" == "no list could give this along with what was already accepted"
+}
+
+test "a false length goes unnoticed if no page that's asked for contradicts it" {
+  var fetch = Fetch<Int>.new(Slice().last(3), 10)
+  fetch.tell_length(30)
+  expect fetch.wanted_page() == 2
+  fetch.supply(2, Service { length: 95 }.page(2))
+  expect take_ready(edit fetch) == [27, 28, 29] and fetch.wanted_page() is none
 }
 
 test "a service that caps its pages seems to have a short list, unless the length was told" {

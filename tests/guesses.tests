@@ -51,6 +51,12 @@ test "a guess that's too low gets a full page, and the search goes on" {
   expect outcome.pages[0] == 1 and outcome.pages.size <= 13 and outcome.items == [92, 93, 94]
 }
 
+test "a near miss that lands on another page may save nothing" {
+  outcome = Service { length: 1_000_003, page_size: 100 }.guessing(Slice().last(3), [1_000_150])
+  expect outcome.pages[0] == 10_001 and outcome.pages.size == 26 and outcome.most_held == 2400
+  expect outcome.items == [1_000_000, 1_000_001, 1_000_002]
+}
+
 test "a told length overrules a guess" {
   outcome = Service { length: 95 }.fetch(Slice().last(3), tells_after: 0, [Guess { length: 15 }])
   expect outcome == Outcome { pages: [9], items: [92, 93, 94] }
@@ -69,6 +75,22 @@ test "the page that was asked for before a guess is still accepted" {
   expect fetch.wanted_page() == 4
   fetch.supply(4, service.page(4))
   expect fetch.wanted_page() is none and take_ready(edit fetch) == [44, 45, 46]
+}
+
+test "a guess that was replaced doesn't come back when a page rules out the later one" {
+  (guesses, pages): (List<Int>, List<Int>) = each(([95, 7], [2, 6, 14, 10, 8, 9]), ([95], [9]))
+  service = Service { length: 95 }
+  var fetch = Fetch<Int>.new(Slice().last(3), 10)
+  expect fetch.wanted_page() == 0
+  for length in guesses { fetch.guess_length(length) }
+  fetch.supply(0, service.page(0))
+
+  for page in pages {
+    expect fetch.wanted_page() == page
+    fetch.supply(page, service.page(page))
+  }
+
+  expect fetch.wanted_page() is none and take_ready(edit fetch) == [92, 93, 94]
 }
 
 test "a guess below 1 is ignored, and any other replaces the one before" {

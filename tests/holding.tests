@@ -71,6 +71,14 @@ test "for one slice it's the least possible, or less than a backward step over" 
   }
 }
 
+test "with a large backward step it can be far more than the least" {
+  two_items = Slice(1000, step: -1000)
+  expect two_items.settles_at() == 1001 and two_items.hold_back() == :at_most(1000)
+
+  chain = Slice(step: -2).then(Slice(step: -1000)).then(Slice(stop: 1000))
+  expect not chain.is_independent_of_length() and chain.hold_back() == :at_most(1_998_002)
+}
+
 fn check_enough(requests: [Request]) {
   said = combined(requests).hold_back()
   match least_hold_back(requests) {
