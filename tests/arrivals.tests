@@ -1,15 +1,9 @@
 // Replies that are true, but come late, twice or out of order.
 
 import random
-import slices { Fetch, Refusal, Slice }
+import slices { Fetch, Slice }
 import ./model { combined, picked_in_turn, random_chain }
 import ./service { Service, take_ready }
-
-// Hands over what the list has on this page, whether or not the fetch is waiting for it.
-fn Service.deliver(self, edit fetch: Fetch<Int>, page: Int) -> Refusal? {
-  fetch.supply(page, @page(page)) catch refusal { return refusal }
-  none
-}
 
 // Supplies each page that's asked for, and returns all the items that haven't been taken.
 fn Service.finish(self, edit fetch: Fetch<Int>) -> List<Int> {

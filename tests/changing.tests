@@ -2,7 +2,7 @@
 
 import random
 import slices { Fetch, Slice }
-import ./model { combined, picked_in_turn, random_chain }
+import ./model { combined, numbers, picked_in_turn, random_chain }
 import ./service { Service, take_ready }
 
 test "a log that grows past a guess gives its new last three" {
@@ -57,7 +57,7 @@ test "a reply from before the log grew can be refused, and asking again mends th
   expect fetch.wanted_page() == 0
   expect fetch.supply(0, late) fails :contradiction
   fetch.supply(0, Service { length: 12 }.page(0))
-  expect take_ready(edit fetch) == List.filled_by(12, index => 11 - index)
+  expect take_ready(edit fetch) == numbers(0, 12).reversed()
 }
 
 test "a growing log's pages are all accepted, and give the selection at a length that it had" (

@@ -1,7 +1,6 @@
 import slices { Fetch, Refusal, Slice }
+import ./model { numbers }
 import ./service { Outcome, Service, take_ready }
-
-fn numbers(from: Int, end: Int) -> List<Int> { List.filled_by(end - from, offset => from + offset) }
 
 test "told the length at the start, each page's picked items are ready at once" {
   service = Service { length: 95 }

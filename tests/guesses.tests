@@ -1,6 +1,7 @@
 // Which pages a fetch asks for when it's given a guess at the length, and when it isn't.
 
 import slices { Fetch, Slice }
+import ./model { numbers }
 import ./service { Guess, Outcome, Service, take_ready }
 
 // Runs a whole fetch, with these guesses given in turn at the start.
@@ -33,7 +34,7 @@ test "a right guess gets the last three of a million from one page" {
 
 test "a right guess reverses a list with nothing held" {
   expect Service { length: 35 }.guessing(Slice().reversed(), [35])
-    == Outcome { pages: [3, 2, 1, 0], items: List.filled_by(35, index => 34 - index), most_held: 0 }
+    == Outcome { pages: [3, 2, 1, 0], items: numbers(0, 35).reversed(), most_held: 0 }
 }
 
 test "a wrong guess on the right page finds the end" {
@@ -104,7 +105,7 @@ test "a slice that settles, or holds nothing back, ignores a guess" {
   expect Service { length: 72 }.guessing(Slice(step: 25), [45]).pages == [0, 2, 5, 7]
 
   settling = Service { length: 1000 }.guessing(Slice().first(25).reversed(), [13])
-  expect settling.pages == [2, 1, 0] and settling.items == List.filled_by(25, index => 24 - index)
+  expect settling.pages == [2, 1, 0] and settling.items == numbers(0, 25).reversed()
 }
 
 test "a slice that settles ignores even a right guess" {

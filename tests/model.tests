@@ -24,9 +24,14 @@ fn from_front(index: Int, length: Int) -> Int {
   if index < 0 { index + length } else { index }
 }
 
+// The numbers in `from..end`, as a list.
+pub fn numbers(from: Int, end: Int) -> List<Int> {
+  List.filled_by(end - from, offset => from + offset)
+}
+
 // The positions that the requests pick in turn.
 pub fn picked_in_turn(requests: [Request], length: Size) -> List<Int> {
-  var items = List.filled_by(length, position => position)
+  var items = numbers(0, length)
   for request in requests { items = request.apply(items) }
   items
 }
@@ -128,6 +133,11 @@ pub fn settling_length(requests: [Request]) -> Int? {
   var from = calm + period
   while from > 0 and picked_in_turn(requests, from - 1) == final { from -= 1 }
   if from <= calm { from } else { none }
+}
+
+// Whether a fetch of these requests can have any use for a guess at the length.
+pub fn takes_guesses(requests: [Request]) -> Bool {
+  settling_length(requests) is none and combined(requests).hold_back() != :at_most(0)
 }
 
 // For each number of items read, up to `longest`, the fewest that any reader could be holding:

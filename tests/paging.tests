@@ -4,7 +4,7 @@ import random
 import slices { Length, Slice }
 import ./model {
   Request, all_requests, combined, horizon, picked_in_turn, random_chain, settling_length,
-  striding_chain,
+  striding_chain, takes_guesses,
 }
 import ./service { Guess, Outcome, Service }
 
@@ -105,11 +105,11 @@ test "a fetch copes with any Int" (requests: List<Request>, page_size: SmallPage
 }
 
 // The second slice first wastes a page on the place where it settles.
-fn check_search(service: Service) {
+fn check_search(service: Service, guesses: [Guess] = []) {
   for slice in [Slice().last(1), Slice().first(Int.max_value()).last(1)] {
-    outcome = service.fetch(slice)
+    outcome = service.fetch(slice, guesses: guesses)
     expect outcome.items == slice.resolve(service.length).list()
-    check_any_fetch(outcome, service)
+    check_any_fetch(outcome, service, guesses.size)
   }
 }
 
@@ -131,9 +131,7 @@ fn check_guesses(requests: [Request], service: Service, guesses: [Guess], tells_
   expect outcome.items == picked_in_turn(requests, service.length)
   check_any_fetch(outcome, service, guesses.size)
   if tells_after is some(count) { check_told(outcome, service, count) }
-  if settling_length(requests) is not none or slice.hold_back() == :at_most(0) {
-    expect outcome == service.fetch(slice, tells_after)
-  }
+  if not takes_guesses(requests) { expect outcome == service.fetch(slice, tells_after) }
 }
 
 test "a chain keeps to the rules for pages, whatever is guessed" (seed: u64, page_size: SmallPage) {
@@ -148,17 +146,10 @@ test "a chain keeps to the rules for pages, whatever is guessed" (seed: u64, pag
   }
 }
 
-fn check_guessed_search(service: Service, guesses: [Guess]) {
-  slice = Slice().last(1)
-  outcome = service.fetch(slice, guesses: guesses)
-  expect outcome.items == slice.resolve(service.length).list()
-  check_any_fetch(outcome, service, guesses.size)
-}
-
 test "every small guess adds at most two pages to a search's allowance" {
   service = Service { length: each(0..35), page_size: each(1, 3) }
   for length in 1..70 {
-    for after in 0..6 { check_guessed_search(service, [Guess { length, after }]) }
+    for after in 0..6 { check_search(service, [Guess { length, after }]) }
   }
 }
 
@@ -168,7 +159,7 @@ test "any guesses add at most two pages each to a search's allowance" (
   drawn: List<(Int, u8)>,
 ) {
   guesses = drawn.map(((guessed, moment)) => Guess { length: guessed, after: moment % 16 })
-  check_guessed_search(Service { length, page_size }, guesses)
+  check_search(Service { length, page_size }, guesses)
 }
 
 test "after a right guess and its check, only pages with a picked item are asked for" (
@@ -177,7 +168,7 @@ test "after a right guess and its check, only pages with a picked item are asked
 ) {
   requests = random_chain(seed)
   slice = combined(requests)
-  if settling_length(requests) is not none or slice.hold_back() == :at_most(0) { return }
+  if not takes_guesses(requests) { return }
 
   for length in 1..40 {
     for after in 0..4 {

@@ -1,5 +1,5 @@
 import slices { Length, Slice }
-import ./model { Request, all_requests, combined, picked_in_turn }
+import ./model { Request, all_requests, combined, numbers, picked_in_turn }
 
 test "a negative number isn't among the positions" {
   picked = Slice().first(3).resolve(5)
@@ -13,13 +13,13 @@ test "a huge selection can be asked about at once" {
 }
 
 test "positions answer as their list does, for any Int" {
-  numbers = List.filled_by(30, index => index - 10) + [Int.min_value(), Int.max_value()]
+  tried = numbers(-10, 20) + [Int.min_value(), Int.max_value()]
   for request in all_requests(4, 3) {
     slice = combined([request])
     for length in 0..=10 {
       (picked, listed) = (slice.resolve(length), picked_in_turn([request], length))
       expect picked.first() == listed.first() and picked.last() == listed.last()
-      for number in numbers {
+      for number in tried {
         expect picked.has(number) == listed.has(number)
         expect picked.get(number) == listed.get(number)
       }

@@ -1,19 +1,9 @@
 // Gives a fetch right and wrong replies, beside a model that lists the lengths they leave possible.
 
 import random
-import slices { Fetch, PageSize, Refusal }
-import ./model { Request, combined, picked_in_turn, random_chain, settling_length }
-import ./service { Service, take_ready }
-
-fn refusal_of_page(edit fetch: Fetch<Int>, page: Int, items: List<Int>) -> Refusal? {
-  fetch.supply(page, items) catch refusal { return refusal }
-  none
-}
-
-fn refusal_of_length(edit fetch: Fetch<Int>, length: Int) -> Refusal? {
-  fetch.tell_length(length) catch refusal { return refusal }
-  none
-}
+import slices { Fetch, PageSize }
+import ./model { Request, combined, numbers, picked_in_turn, random_chain, takes_guesses }
+import ./service { Service, refusal_of_length, refusal_of_page, take_ready }
 
 // No reply speaks of an item past this, so the model's last length stands for all the longer ones.
 const reach = 60
@@ -25,7 +15,7 @@ test "a reply is refused just if no list fits it, and then changes nothing" (see
   // The twin gets only the replies that are accepted.
   var fetch = Fetch<Int>.new(combined(requests), page_size)
   var twin = Fetch<Int>.new(combined(requests), page_size)
-  var lengths = List.filled_by(reach + 2, length => length), output = List<Int>()
+  var lengths = numbers(0, reach + 2), output = List<Int>()
   for _ in 0..60 {
     wanted = fetch.wanted_page()
     expect wanted == twin.wanted_page()
@@ -39,8 +29,7 @@ test "a reply is refused just if no list fits it, and then changes nothing" (see
       }
     } else if wanted is some(page) {
       drawn = if rng.below(3) == 0 { rng.below(page_size + 2) } else { page_size }
-      items =
-        List.filled_by(drawn, offset => page * page_size + offset).filter(item => item < reach)
+      items = numbers(page * page_size, page * page_size + drawn).filter(item => item < reach)
       fitting = lengths.filter(length => Service { length, page_size }.page(page) == items)
       other = page + rng.below(7) - 3
       if other != page { expect fetch.supply(other, items) fails :wrong_page }
@@ -96,11 +85,11 @@ test "a guess names the next page until it's forgotten, and an ignored one chang
   var rng = random.new(seed)
   (requests, page_size) = (random_chain(seed), each(1..=5))
   (slice, service) = (combined(requests), Service { length: rng.below(reach - 10), page_size })
-  takes_guesses = settling_length(requests) is none and slice.hold_back() != :at_most(0)
+  can_guess = takes_guesses(requests)
 
   // The twin gets only the guesses that aren't ignored, and none of the pages that are refused.
   var fetch = Fetch<Int>.new(slice, page_size), twin = Fetch<Int>.new(slice, page_size)
-  var search = Search { page_size, lengths: List.filled_by(reach + 10, length => length) }
+  var search = Search { page_size, lengths: numbers(0, reach + 10) }
   loop {
     wanted = fetch.wanted_page()
     expect wanted == twin.wanted_page()
@@ -110,7 +99,7 @@ test "a guess names the next page until it's forgotten, and an ignored one chang
     for _ in 0..rng.below(3) {
       length = rng.below(reach + 2) - 2
       fetch.guess_length(length)
-      if takes_guesses and length >= 1 and search.lengths.has(length) and search.lengths.size > 1 {
+      if can_guess and length >= 1 and search.lengths.has(length) and search.lengths.size > 1 {
         twin.guess_length(length)
         search.guess = length
       }

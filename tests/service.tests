@@ -1,12 +1,13 @@
 // A paged list whose items equal their positions, and a caller who fetches from it.
 
-import slices { Fetch, Length, PageSize, Slice }
+import slices { Fetch, Length, PageSize, Refusal, Slice }
+import ./model { numbers }
 
 pub data Service { length: Length, page_size: PageSize = 10 }
 
 pub fn Service.page(self, number: Length) -> List<Int> {
   first = number * @page_size
-  List.filled_by((@length - first).clamp(0, @page_size), offset => first + offset)
+  numbers(first, first + (@length - first).clamp(0, @page_size))
 }
 
 pub data Outcome { pages: List<Int> = [], items: List<Int> = [], most_held: Size = 0 }
@@ -43,4 +44,19 @@ pub fn take_ready(edit fetch: Fetch<Int>) -> List<Int> {
   var items = List<Int>()
   while fetch.next() is some(item) { items.push(item) }
   items
+}
+
+pub fn refusal_of_page(edit fetch: Fetch<Int>, page: Int, items: List<Int>) -> Refusal? {
+  fetch.supply(page, items) catch refusal { return refusal }
+  none
+}
+
+pub fn refusal_of_length(edit fetch: Fetch<Int>, length: Int) -> Refusal? {
+  fetch.tell_length(length) catch refusal { return refusal }
+  none
+}
+
+// Hands over what the list has on this page, whether or not the fetch is waiting for it.
+pub fn Service.deliver(self, edit fetch: Fetch<Int>, page: Int) -> Refusal? {
+  refusal_of_page(edit fetch, page, @page(page))
 }
