@@ -135,11 +135,6 @@ pub fn settling_length(requests: [Request]) -> Int? {
   if from <= calm { from } else { none }
 }
 
-// Whether a fetch of these requests can have any use for a guess at the length.
-pub fn takes_guesses(requests: [Request]) -> Bool {
-  settling_length(requests) is none and combined(requests).hold_back() != :at_most(0)
-}
-
 // For each number of items read, up to `longest`, the fewest that any reader could be holding:
 // those that some longer input would pick, less those that every such input's selection begins
 // with.

@@ -4,7 +4,7 @@ import slices { Fetch, Reader, Slice }
 import ./model {
   Request, all_requests, combined, horizon, least_held, random_chain, striding_chain,
 }
-import ./service { Service }
+import ./fetch/service { Service }
 
 port Bin {
   note_dropped()

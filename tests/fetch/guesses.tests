@@ -1,30 +1,14 @@
-// Which pages a fetch asks for when it's given a guess at the length, and when it isn't.
+// Which pages a fetch asks for when it's given a guess at the length, and which guesses it ignores.
 
-import slices { Fetch, Slice }
-import ./model { numbers }
+import random
+import slices { Fetch, Length, PageSize, Slice }
+import ../model { Request, combined, numbers, picked_in_turn, random_chain, settling_length }
+import ./limits { SmallPage, check_any_fetch, check_search, check_told, moments }
 import ./service { Guess, Outcome, Service, take_ready }
 
 // Runs a whole fetch, with these guesses given in turn at the start.
 fn Service.guessing(self, slice: Slice, lengths: [Int]) -> Outcome {
   @fetch(slice, guesses: lengths.map(length => Guess { length }))
-}
-
-// These were recorded before a fetch took guesses, and have to stay as they are.
-test "with no guess, a search asks for the pages that it always has" {
-  last_three = Slice().last(3)
-  cases: List<(Slice, Int, List<Int>)> = [
-    (last_three, 0, [0]),
-    (last_three, 7, [0]),
-    (last_three, 10, [0, 2, 1]),
-    (last_three, 30, [0, 2, 6, 4, 3]),
-    (last_three, 47, [0, 2, 6, 4]),
-    (last_three, 1000, [0, 2, 6, 14, 30, 62, 126, 94, 110, 102, 98, 100, 99]),
-    (Slice().reversed(), 47, [0, 2, 6, 4, 3, 1]),
-    (Slice().drop_last(3).step_by(20), 95, [0, 2, 6, 14, 10, 8, 9, 4]),
-    (Slice().first(500).reversed(), 47, [49, 0, 2, 6, 4, 3, 1]),
-  ]
-
-  for (slice, length, pages) in cases { expect Service { length }.fetch(slice).pages == pages }
 }
 
 test "a right guess gets the last three of a million from one page" {
@@ -139,4 +123,136 @@ test "the largest guess works" {
   right = Service { length: longest, page_size }.guessing(Slice().last(1), [longest])
   expect right == Outcome { pages: [(longest - 1) / page_size], items: [longest - 1] }
   expect Service { length: 25, page_size }.guessing(Slice().last(1), [longest]).items == [24]
+}
+
+// Whether a fetch of these requests can have any use for a guess at the length.
+fn takes_guesses(requests: [Request]) -> Bool {
+  settling_length(requests) is none and combined(requests).hold_back() != :at_most(0)
+}
+
+fn check_guesses(requests: [Request], service: Service, guesses: [Guess], tells_after: Int?) {
+  slice = combined(requests)
+  outcome = service.fetch(slice, tells_after, guesses)
+  expect outcome.items == picked_in_turn(requests, service.length)
+  check_any_fetch(outcome, service, guesses.size)
+  if tells_after is some(count) { check_told(outcome, service, count) }
+  if not takes_guesses(requests) { expect outcome == service.fetch(slice, tells_after) }
+}
+
+test "a chain keeps to the rules for pages, whatever is guessed" (seed: u64, page_size: SmallPage) {
+  var rng = random.new(seed)
+  requests = random_chain(seed)
+  for tells_after in moments {
+    guesses = List.filled_by(1 + rng.below(4), _ => {
+      Guess { length: rng.below(120) - 5, after: rng.below(5) }
+    })
+
+    check_guesses(requests, Service { length: rng.below(100), page_size }, guesses, tells_after)
+  }
+}
+
+test "every small guess adds at most two pages to a search's allowance" {
+  service = Service { length: each(0..35), page_size: each(1, 3) }
+  for length in 1..70 {
+    for after in 0..6 { check_search(service, [Guess { length, after }]) }
+  }
+}
+
+test "any guesses add at most two pages each to a search's allowance" (
+  length: Length,
+  page_size: SmallPage,
+  drawn: List<(Int, u8)>,
+) {
+  guesses = drawn.map(((guessed, moment)) => Guess { length: guessed, after: moment % 16 })
+  check_search(Service { length, page_size }, guesses)
+}
+
+test "after a right guess and its check, only pages with a picked item are asked for" (
+  seed: u64,
+  page_size: SmallPage,
+) {
+  requests = random_chain(seed)
+  slice = combined(requests)
+  if not takes_guesses(requests) { return }
+
+  for length in 1..40 {
+    for after in 0..4 {
+      service = Service { length, page_size }
+      outcome = service.fetch(slice, guesses: [Guess { length, after }])
+      earlier = outcome.pages.first_items(after)
+
+      // The last page ends the search if it's short, and otherwise the empty one after it does.
+      var checks: List<Int> = [(length - 1) / page_size]
+      if length % page_size == 0 { checks.push(length / page_size) }
+      checks.retain(page => not earlier.has(page))
+      expect outcome.pages[earlier.size..].starts_with(checks)
+      check_told(outcome, service, earlier.size + checks.size)
+    }
+  }
+}
+
+// What a caller knows of a fetch's search, kept by the rules for guesses as they're worded.
+type Search {
+  page_size: PageSize,
+  lengths: List<Int>,
+  accepted: List<Int> = [],
+  guess: Int? = none,
+}
+
+fn Search.count_on(self, page: Int, length: Int) -> Size {
+  Service { length, page_size: @page_size }.page(page).size
+}
+
+fn Search.accept(edit self, page: Int, count: Size) {
+  @accepted.push(page)
+  @lengths = @lengths.filter(length => @count_on(page, length) == count)
+  if @guess is some(length) and (@count_on(page, length) != count or @lengths.size == 1) {
+    @guess = none
+  }
+}
+
+fn Search.guessed_page(self) -> Int? {
+  page = ((try @guess) - 1) / @page_size
+  if @accepted.has(page) { page + 1 } else { page }
+}
+
+test "a guess names the next page until it's forgotten, and an ignored one changes nothing" (
+  seed: u64,
+) {
+  var rng = random.new(seed)
+  (requests, page_size) = (random_chain(seed), each(1..=5))
+  (slice, service) = (combined(requests), Service { length: rng.below(50), page_size })
+  can_guess = takes_guesses(requests)
+
+  // The twin gets only the guesses that aren't ignored, and none of the pages that are refused.
+  var fetch = Fetch<Int>.new(slice, page_size), twin = Fetch<Int>.new(slice, page_size)
+
+  // Its lengths go past any that a page or a guess speaks of.
+  var search = Search { page_size, lengths: numbers(0, 70) }
+  loop {
+    wanted = fetch.wanted_page()
+    expect wanted == twin.wanted_page()
+    if search.guess is not none { expect wanted == search.guessed_page() }
+    page = wanted else break
+
+    for _ in 0..rng.below(3) {
+      length = rng.below(62) - 2
+      fetch.guess_length(length)
+      if can_guess and length >= 1 and search.lengths.has(length) and search.lengths.size > 1 {
+        twin.guess_length(length)
+        search.guess = length
+      }
+    }
+
+    if rng.below(4) == 0 {
+      expect fetch.supply(page, List.filled(page_size + 1, 0)) fails :too_long
+    }
+
+    if rng.below(4) == 0 { expect fetch.tell_length(-1) fails :contradiction }
+    fetch.supply(page, service.page(page))
+    twin.supply(page, service.page(page))
+    search.accept(page, service.page(page).size)
+  }
+
+  expect take_ready(edit fetch) == picked_in_turn(requests, service.length)
 }

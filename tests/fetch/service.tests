@@ -1,7 +1,7 @@
 // A paged list whose items equal their positions, and a caller who fetches from it.
 
 import slices { Fetch, Length, PageSize, Refusal, Slice }
-import ./model { numbers }
+import ../model { numbers }
 
 pub data Service { length: Length, page_size: PageSize = 10 }
 

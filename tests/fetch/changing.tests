@@ -1,8 +1,8 @@
-// Lists that change during a fetch.
+// Lists that change during a fetch, with or without a guess or a told length.
 
 import random
 import slices { Fetch, Slice }
-import ./model { combined, numbers, picked_in_turn, random_chain }
+import ../model { combined, numbers, picked_in_turn, random_chain }
 import ./service { Service, take_ready }
 
 test "a log that grows past a guess gives its new last three" {
