@@ -106,7 +106,7 @@ pub fn Fetch.wanted_page(edit self) -> Length? {
 
   // Nor is one that begins too far on for an Int, for the list to reach it, or for the slice to
   // depend on it.
-  claim if result is some(page) { page * @page_size() < @longest_allowed() <= Int.max_value() }
+  claim if result is some(page) { page * @page_size() < @longest_allowed() <= longest_input }
   claim if result is some(page) and @slice.settles_at() returns some(settled) {
     page * @page_size() < settled
   }

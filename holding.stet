@@ -28,7 +28,7 @@ fn Slice.stages(self) -> List<Stage> {
   claim is_plan(self, result) and result.size > 0 and result[result.size - 1].from == 0
 
   ranges = @settled_cases()
-  var until = Int.max_value(), found = List<Stage>()
+  var until = longest_input, found = List<Stage>()
   longest = @resolve(until)
   var future = Future { longest, next: longest }
   for index, case in reverse ranges.list {

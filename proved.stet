@@ -2,6 +2,7 @@
 
 import ./core/numbers { Whole }
 import ./core/pages { count_on_page }
+import ./core/positions { longest_input }
 import ./slices { Fetch, Length, PageSize, Reader, Slice, Step }
 
 // Combining any number of slices and picking once gives what picking with each in turn does.
@@ -78,10 +79,10 @@ pub fn fetch_in_pages(
 
   var fetch = Fetch<Int>.new(slice, page_size), output = List<Int>(), asked = List<Int>()
   loop {
-    decreases Int.max_value() - asked.size
+    decreases longest_input - asked.size
     invariant is_fetching(fetch, slice, items, page_size) and has_given(fetch, output, items)
     invariant asked.all_distinct(page => page) and every page in asked {
-      0 <= page < Int.max_value() and fetch.accepted_pages().has(page)
+      0 <= page < longest_input and fetch.accepted_pages().has(page)
     }
 
     if told_before.has(asked.size) { fetch.tell_length(items.size) }
@@ -100,7 +101,7 @@ pub fn fetch_in_pages(
     asked.push(page)
 
     // It ends because it runs out of pages, and not because a list can't grow any longer.
-    proof pigeonhole_in_range(asked, number => number, 0, Int.max_value())
+    proof pigeonhole_in_range(asked, number => number, 0, longest_input)
   }
 }
 

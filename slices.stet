@@ -5,7 +5,7 @@ pub module
 
 part fetch, holding, meaning, reader
 part proofs/chaining, proofs/fetching, proofs/foresight
-part proofs/plan, proofs/reading, proofs/sampling
+part proofs/plan, proofs/reading, proofs/sampling, proofs/selection
 
 import big { Integer }
 import ./core/cases { Cases, Run, case_applies, is_regular_at }
@@ -17,7 +17,7 @@ import ./core/landmarks {
 }
 import ./core/numbers { Whole, is_multiple, one }
 import ./core/pages as paging { Pages, count_on_page }
-import ./core/positions
+import ./core/positions { longest_input }
 import ./core/queues { Queues, items_of, too_many_items }
 import ./core/quotient { Quotient }
 import ./core/settling
@@ -244,7 +244,7 @@ pub fn Slice.hold_back(self) -> HoldBack {
     every stage in @stages() { stage.most_held() <= room }
   }
 
-  claim if result is :at_most(0) { @is_foreseeable(0, Int.max_value()) }
+  claim if result is :at_most(0) { @is_foreseeable(0, longest_input) }
 
   // A selection that grows for good piles up, unless it's known from the start how it begins.
   run = @by_length.last().run

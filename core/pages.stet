@@ -1,6 +1,6 @@
 // What a paged list's replies say about its length, and where to look for its end.
 
-import ./positions { Length }
+import ./positions { Length, longest_input }
 
 pub type PageSize = Int where it >= 1
 
@@ -27,7 +27,7 @@ pub spec fn count_on_page(page: Int, page_size: Int, length: Int) -> Int {
 pub type Pages {
   pub readonly size: PageSize,
   pub readonly shortest: Length = 0,
-  pub readonly longest: Length = Int.max_value(),
+  pub readonly longest: Length = longest_input,
   pub readonly accepted: ProofOnly<SpecSet<Int>> = proof_only(SpecSet<Int>()),
 }
   claim @shortest <= @longest

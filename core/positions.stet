@@ -3,6 +3,10 @@
 // A number of items, or a position among them.
 pub type Length = Int where it >= 0
 
+// The most items that a list can have, or a reader can count. A slice also knows what it would pick
+// from longer ones.
+pub const longest_input = Int.max_value()
+
 pub type Step = Int where it != 0
 
 // `count` positions that begin at `first` and are `step` apart. Two values are equal just when they
@@ -14,7 +18,7 @@ pub type Positions {
 }
   claim @count > 1 or @step == 1
   claim @count > 0 or @first == 0
-  claim every index in 0..@count { 0 <= @at(index) < Int.max_value() }
+  claim every index in 0..@count { 0 <= @at(index) < longest_input }
 
 pub Positions is Equal
 
@@ -31,7 +35,7 @@ pub const nowhere = Positions { first: 0, step: 1, count: 0 }
 
 pub fn evenly_spaced(first: Length, step: Step, count: Length) -> Positions {
   proved require count > 1 or (count == 1 and step == 1)
-  proved require every index in 0..count { 0 <= first + index * step < Int.max_value() }
+  proved require every index in 0..count { 0 <= first + index * step < longest_input }
 
   Positions { first, step, count }
 }

@@ -3,7 +3,7 @@
 part proofs/spread
 
 import ./numbers { is_multiple, multiples_combine, product_is_multiple }
-import ./positions { Length, Positions }
+import ./positions { Length, Positions, longest_input }
 
 // `spacing` is 0 if there's just one position.
 pub type Spread {
@@ -11,7 +11,7 @@ pub type Spread {
   pub readonly highest: Length,
   pub readonly spacing: Length,
 }
-  claim @lowest <= @highest < Int.max_value()
+  claim @lowest <= @highest < longest_input
   claim @spacing > 0 or @lowest == @highest
 
 // None is the empty spread.

@@ -1,6 +1,6 @@
 // The items that a fetch has. They come in any order, and go out in the selection's.
 
-import ./positions { Length, Positions }
+import ./positions { Length, Positions, longest_input }
 
 pub type Stock<T: Owned> {
   // Until the selection is known, every item is held.
@@ -47,7 +47,7 @@ pub fn Stock.new() -> Stock<T> { Stock {} }
 
 // Takes the items from position `first` on, and holds those that may be picked.
 pub fn Stock.add(edit self, first: Length, take items: List<T>) {
-  proved require first + items.size <= Int.max_value()
+  proved require first + items.size <= longest_input
   proved require every position in first..first + items.size { not @input.has(position) }
   claim has_added(self, old self, first, old items)
 

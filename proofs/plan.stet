@@ -1,8 +1,6 @@
-// What a reader relies on its stages for.
+// What it means for stages to be sound, and the facts that the other proofs draw from that.
 
 part of slices
-
-const longest_input = Int.max_value()
 
 // The stages are sound, go from the last to some earlier one without a gap, and want less and less
 // as the input grows.
@@ -106,4 +104,39 @@ spec fn is_picked(slice: Slice, length: Int, position: Int) -> Bool {
 spec fn is_reached(wanted: Spread?, position: Int) -> Bool {
   known = wanted else return true
   position <= known.lowest
+}
+
+proof fn steady_leads(slice: Slice, from: Int, length: Int, longer: Int) {
+  require is_steady_from(slice, from), from <= length <= longer <= longest_input
+  claim leads_to(slice, length, longer)
+}
+
+// In a steady stage, a selection is how the longest input's begins.
+proof fn begins_longest(slice: Slice, stage: Stage, length: Int) {
+  require is_sound(slice, stage), stage.is_steady, stage.from <= length <= longest_input
+  claim slice.count_at(length) <= slice.count_at(longest_input)
+  claim every index in 0..slice.count_at(length) {
+    slice.position_at(length, index) == slice.position_at(longest_input, index)
+  }
+
+  steady_leads(slice, stage.from, length, longest_input)
+}
+
+proof fn steady_count_grows(slice: Slice, stage: Stage, length: Int, longer: Int) {
+  require is_sound(slice, stage), stage.is_steady, stage.from <= length <= longer <= longest_input
+  claim slice.count_at(length) <= slice.count_at(longer)
+
+  steady_leads(slice, stage.from, length, longer)
+}
+
+proof fn stage_wants(slice: Slice, stage: Stage, length: Int) {
+  require is_sound(slice, stage), stage.from <= length <= longest_input
+  claim is_wanted_at(slice, stage.wanted, length)
+}
+
+proof fn stage_waits(slice: Slice, stage: Stage, pushed: Int, length: Int) {
+  require is_sound(slice, stage),
+    stage.from <= pushed <= stage.until,
+    pushed <= length <= longest_input
+  claim is_recent(slice, stage, pushed, length)
 }

@@ -64,42 +64,6 @@ spec fn has_released_picked<T: Owned>(slice: Slice, before: Queues<T>, queues: Q
     }
 }
 
-proof fn in_bounds(slice: Slice, length: Int) {
-  require length >= 0
-  claim 0 <= slice.count_at(length) <= length
-  claim every index in 0..slice.count_at(length) { 0 <= slice.position_at(length, index) < length }
-}
-
-// In a steady stage, a selection is how the longest input's begins.
-proof fn begins_longest(slice: Slice, stage: Stage, length: Int) {
-  require is_sound(slice, stage), stage.is_steady, stage.from <= length <= longest_input
-  claim slice.count_at(length) <= slice.count_at(longest_input)
-  claim every index in 0..slice.count_at(length) {
-    slice.position_at(length, index) == slice.position_at(longest_input, index)
-  }
-
-  steady_leads(slice, stage.from, length, longest_input)
-}
-
-proof fn steady_count_grows(slice: Slice, stage: Stage, length: Int, longer: Int) {
-  require is_sound(slice, stage), stage.is_steady, stage.from <= length <= longer <= longest_input
-  claim slice.count_at(length) <= slice.count_at(longer)
-
-  steady_leads(slice, stage.from, length, longer)
-}
-
-proof fn stage_wants(slice: Slice, stage: Stage, length: Int) {
-  require is_sound(slice, stage), stage.from <= length <= longest_input
-  claim is_wanted_at(slice, stage.wanted, length)
-}
-
-proof fn stage_waits(slice: Slice, stage: Stage, pushed: Int, length: Int) {
-  require is_sound(slice, stage),
-    stage.from <= pushed <= stage.until,
-    pushed <= length <= longest_input
-  claim is_recent(slice, stage, pushed, length)
-}
-
 proof fn rest_is_kept<T: Owned>(slice: Slice, queues: Queues<T>, length: Int) {
   require loses_nothing(slice, queues), queues.pushed <= length <= longest_input
   claim has_rest_of(slice, queues, length)

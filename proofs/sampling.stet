@@ -15,12 +15,6 @@ spec fn describes(slice: Slice, run: Run, from: Int, until: Int) -> Bool {
   every length in from..=until { describes_at(slice, run, length) }
 }
 
-spec fn resolves_to(slice: Slice, length: Int, picked: Positions) -> Bool {
-  picked.count == slice.count_at(length)
-    and (picked.count == 0 or picked.first == slice.position_at(length, 0))
-    and (picked.count <= 1 or picked.step == slice.step.value())
-}
-
 // `future` sums up all the lengths from `from` on.
 spec fn is_future(slice: Slice, future: Future, from: Int) -> Bool {
   resolves_to(slice, longest_input, future.longest)
@@ -87,11 +81,6 @@ proof fn case_describes(slice: Slice, ranges: Cases, index: Int, from: Int, unti
 proof fn future_is_ready(slice: Slice, future: Future, from: Int) {
   require is_future(slice, future, from), from >= 0
   claim not future.is_steady or future.longest.begins_with(future.next)
-}
-
-proof fn steady_leads(slice: Slice, from: Int, length: Int, longer: Int) {
-  require is_steady_from(slice, from), from <= length <= longer <= longest_input
-  claim leads_to(slice, length, longer)
 }
 
 // The stage allows for the selection at this one length.
@@ -166,11 +155,6 @@ proof fn samples_suffice(
   }
 }
 
-proof fn same_positions(slice: Slice, length: Int, picked: Positions) {
-  require resolves_to(slice, length, picked)
-  claim every index in 0..picked.count { slice.position_at(length, index) == picked.at(index) }
-}
-
 proof fn sample_is_met(slice: Slice, stage: Stage, future: Future, sample: Sample) {
   require allows_for(future, sample, stage.lag, stage.oldest)
   require stage.wanted == future.wanted, stage.is_steady == future.is_steady
@@ -209,24 +193,12 @@ proof fn follows_trend(count: Quotient, length: Int, longer: Int) {
   claim count.trend > 0 or count.at(length) >= count.at(longer)
 }
 
-spec fn last_at(slice: Slice, length: Int) -> Int {
-  slice.position_at(length, slice.count_at(length) - 1)
-}
-
 // Like `trails`, in the slice's own terms.
 spec fn ends_trail(slice: Slice, shorter: Int, longer: Int) -> Bool {
   slice.count_at(shorter) > 0
     and slice.count_at(longer) > 0
     and 0 <= slice.position_at(longer, 0) - slice.position_at(shorter, 0) <= longer - shorter
     and 0 <= last_at(slice, longer) - last_at(slice, shorter) <= longer - shorter
-}
-
-proof fn between_ends(slice: Slice, length: Int, index: Int) {
-  spec (first, last) = (slice.position_at(length, 0), last_at(slice, length))
-
-  require 0 <= index < slice.count_at(length)
-
-  claim min(first, last) <= slice.position_at(length, index) <= max(first, last)
 }
 
 // Each end of the selection lies between where it is at two landmarks, which the stage allows for.
