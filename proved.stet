@@ -1,6 +1,6 @@
 // Laws about several calls, stated on real lists. This file is only here for its proofs.
 
-import ./core/numbers { Whole }
+import ./core/numbers { Whole, as_whole }
 import ./core/pages { count_on_page }
 import ./core/positions { longest_input }
 import ./slices { Fetch, Length, PageSize, Reader, Slice, Step }
@@ -52,9 +52,9 @@ pub fn read_in_one_pass(slice: Slice, items: [Int], stops_early: Bool) -> (List<
   }
 
   spec seen = reader.input().size
-  prove slice.picks_alike(Whole { value: items.size }.value, seen)
+  prove slice.picks_alike(as_whole(items.size), seen)
   prove every index in 0..slice.count_at(seen) {
-    0 <= slice.position_at(Whole { value: seen }.value, index) < seen
+    0 <= slice.position_at(as_whole(seen), index) < seen
   }
 
   (output + reader.finish(), most_held)

@@ -15,7 +15,7 @@ import ./core/landmarks {
   are_landmarks, backward_growth_moves_start, landmark_above, landmark_below, landmarks, mark_above,
   mark_below, start_stays_on_grid,
 }
-import ./core/numbers { Whole, is_multiple, one }
+import ./core/numbers { Whole, as_whole, is_multiple, one }
 import ./core/pages as paging { Pages, count_on_page }
 import ./core/positions { longest_input }
 import ./core/queues { Queues, items_of, too_many_items }
@@ -212,7 +212,7 @@ pub fn Slice.is_independent_of_length(self) -> Bool {
   }
 
   settled = settling.settled_from(@by_length)
-  prove if settled is some(from) { @is_settled_from(Whole { value: from.value() }.value) }
+  prove if settled is some(from) { @is_settled_from(as_whole(from.value())) }
 
   settled is not none
 }

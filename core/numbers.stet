@@ -9,6 +9,10 @@ pub const one = Integer.from_int(1)
 // Lets a claim range over whole numbers of any size, where an Int would stop at 64 bits.
 pub spec data Whole { value: Int }
 
+// Returns the number as it is. The prover only tries an `every n: Whole` or an `any n: Whole` on
+// the Wholes that a proof mentions, so a step calls this to have it try this number.
+pub spec fn as_whole(number: Int) -> Int { Whole { value: number }.value }
+
 pub spec fn rounded_down(number: Int, divisor: Int) -> Int {
   opaque
 

@@ -1,7 +1,7 @@
 // Terms for claims that see a quotient as a wheel of an odometer. A quotient that rises or falls
 // ticks once in every `divisor` lengths, and stays level in between.
 
-import ./numbers { Whole, rounded_down }
+import ./numbers { Whole, as_whole, rounded_down }
 import ./quotient { Quotient }
 
 // How many lengths ago the wheel last ticked.
@@ -57,11 +57,11 @@ pub proof fn turns_nest(fine: Quotient, coarse: Quotient, length: Int) {
   claim fine.divisor.value() - since_tick(fine, length)
     <= coarse.divisor.value() - since_tick(coarse, length)
 
-  start = Whole { value: length - since_tick(fine, length) }
-  end = Whole { value: start.value + fine.divisor.value() - 1 }
-  here = Whole { value: length }
-  level_between_ticks(fine, here.value, start.value)
-  level_between_ticks(fine, here.value, end.value)
-  level_between_ticks(coarse, here.value, start.value)
-  level_between_ticks(coarse, here.value, end.value)
+  start = as_whole(length - since_tick(fine, length))
+  end = as_whole(start + fine.divisor.value() - 1)
+  here = as_whole(length)
+  level_between_ticks(fine, here, start)
+  level_between_ticks(fine, here, end)
+  level_between_ticks(coarse, here, start)
+  level_between_ticks(coarse, here, end)
 }

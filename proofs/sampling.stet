@@ -74,7 +74,7 @@ proof fn case_describes(slice: Slice, ranges: Cases, index: Int, from: Int, unti
   claim describes(slice, ranges.list[index].run, from, until)
 
   prove every length in from..=until { describes_at(slice, ranges.list[index].run, length) } by {
-    case_applies(ranges.list, index, Whole { value: length }.value)
+    case_applies(ranges.list, index, as_whole(length))
   }
 }
 
