@@ -109,13 +109,20 @@ fn Future.go_back(edit self, samples: [Sample]) -> Stage {
   proved require not @is_steady or (lies_on(@wanted, @longest) and @longest.begins_with(@next))
   claim went_back(old self, samples, self, result)
 
-  for index, sample in reverse samples {
-    invariant @next == if index == samples.size { old @next } else { samples[index].picked }
-    invariant if @is_steady { old @is_steady and lead_up_to(samples[index..], old @next) }
+  @is_steady = @is_steady and grows_into(samples, @next)
+  @next = samples[0].picked
+  @make_room_for(samples)
+}
 
-    @is_steady = @is_steady and starts_with(@next, sample.picked)
-    @next = sample.picked
-  }
+// Widens what's wanted by the samples, and returns a stage that keeps all that they leave
+// undecided.
+fn Future.make_room_for(edit self, samples: [Sample]) -> Stage {
+  proved require samples.size > 0
+  proved require not @is_steady
+    or (lies_on(@wanted, @longest)
+      and every sample in samples { @longest.begins_with(sample.picked) })
+  claim made_room(old self, samples, self, result)
+  claim self == Future { ..old self, wanted: @wanted }
 
   (from, until) = (samples[0].length, samples[samples.size - 1].length)
   var lag = 0, oldest = until
@@ -128,13 +135,7 @@ fn Future.go_back(edit self, samples: [Sample]) -> Stage {
 
     spec before = self
     @wanted = widened(@wanted, sample.picked)
-    undecided = if @is_steady {
-      lowest_from(@longest, sample.picked.count)
-    } else {
-      @wanted?.lowest
-    }
-
-    if undecided is some(position) {
+    if @lowest_undecided(sample.picked) is some(position) {
       lag = max(lag, sample.length - position)
       oldest = min(oldest, position)
     }
@@ -143,6 +144,34 @@ fn Future.go_back(edit self, samples: [Sample]) -> Stage {
   }
 
   Stage { from, until, wanted: @wanted, lag, oldest, is_steady: @is_steady }
+}
+
+// The lowest position that a reader can neither hand on nor drop, at the length that picks
+// `picked`.
+//
+// In a steady stage, every longer input's selection begins with `picked`, so those items are handed
+// on. That leaves only the rest of the longest selection, which has all that the others add.
+//
+// In any other stage, more input could change how the selection begins, so nothing is handed on.
+// The reader has to keep all that this length or a longer one picks.
+fn Future.lowest_undecided(self, picked: Positions) -> Length? {
+  if @is_steady { lowest_from(@longest, picked.count) } else { @wanted?.lowest }
+}
+
+// Whether each sample's selection is how the next one's begins, and the last is how `later` does.
+fn grows_into(samples: [Sample], later: Positions) -> Bool {
+  claim if result { lead_up_to(samples, later) }
+
+  var next = later
+  for index, sample in reverse samples {
+    invariant next == if index == samples.size { later } else { samples[index].picked }
+    invariant lead_up_to(samples[index..], later)
+
+    if not starts_with(next, sample.picked) { return false }
+    next = sample.picked
+  }
+
+  true
 }
 
 fn starts_with(picked: Positions, start: Positions) -> Bool {

@@ -26,17 +26,23 @@ spec fn is_future(slice: Slice, future: Future, from: Int) -> Bool {
 
 // All that `go_back` makes sure of, which is only about the samples.
 spec fn went_back(later: Future, samples: [Sample], future: Future, stage: Stage) -> Bool {
+  made_room(later, samples, future, stage)
+    and future.next == samples[0].picked
+    and future.longest == later.longest
+    and (not stage.is_steady or (later.is_steady and lead_up_to(samples, later.next)))
+}
+
+// The stage spans the samples, and allows for each of them and for all that was wanted later.
+spec fn made_room(later: Future, samples: [Sample], future: Future, stage: Stage) -> Bool {
   samples.size > 0
     and stage.from == samples[0].length
     and stage.until == samples[samples.size - 1].length
     and stage.wanted == future.wanted
     and stage.is_steady == future.is_steady
-    and future.next == samples[0].picked
-    and future.longest == later.longest
     and includes(future.wanted, later.wanted)
     and (every sample in samples { allows_for(future, sample, stage.lag, stage.oldest) })
     and if stage.is_steady {
-      later.is_steady and lead_up_to(samples, later.next) and lies_on(future.wanted, future.longest)
+      lies_on(future.wanted, future.longest)
     } else {
       is_reached(later.wanted, stage.until - stage.lag) and is_reached(stage.wanted, stage.oldest)
     }
