@@ -1,4 +1,14 @@
-// Applies a slice to a list that comes in pages, and asks for few of them.
+// Applies a slice to a list that comes in pages, and asks for few of them. The terms in the claims
+// are defined in fetch_terms.stet.
+//
+// Four words tell pages apart:
+// - The needed page is the one to get next, by all that's known now. A length or a guess can change
+//   it.
+// - The wanted page is what the caller is told: the page that's needed when it calls `wanted_page`.
+// - The asked page is the last wanted page, which the caller may be getting. It's remembered until
+//   it's accepted, even if another is needed by then.
+// - The awaited page is the only one that `supply` accepts. It's the asked page, or the needed page
+//   if none is asked.
 
 part of slices
 
@@ -8,8 +18,6 @@ pub unique type Fetch<T: Owned> {
   slice: Slice,
   settles_at: Length?,
   pages: Pages,
-  // The page that the caller is getting. A length or a guess that's given meanwhile can change
-  // which page is needed, but not which one is awaited.
   asked: Length? = none,
   // The latest guess at the length that wasn't ignored. It only chooses which page to ask for, and
   // stops mattering once `pages` rules it out or knows the length.
@@ -30,49 +38,6 @@ pub unique type Fetch<T: Owned> {
   } else {
     not is_decided(@settles_at, @pages)
   }
-
-pub spec fn Fetch.applied_slice(self) -> Slice { @slice }
-pub spec fn Fetch.page_size(self) -> Int { @pages.size }
-pub spec fn Fetch.accepted_pages(self) -> SpecSet<Int> { @pages.accepted }
-
-// A list of this length could have given all the replies that were accepted.
-pub spec fn Fetch.allows(self, length: Int) -> Bool { @pages.allows(length) }
-
-pub spec fn Fetch.longest_allowed(self) -> Int { @pages.longest }
-
-// The items of the accepted pages, by position.
-pub spec fn Fetch.supplied(self) -> SpecMap<Int, T> { @stock.input }
-
-// How many items `next` has returned.
-pub spec fn Fetch.handed_count(self) -> Int { @stock.taken() }
-
-// It can't yet tell what's picked, and so is looking for the list's end.
-pub spec fn Fetch.is_searching(self) -> Bool { @stock.picked is none }
-
-// The accepted replies fit only one length.
-pub spec fn Fetch.knows_length(self) -> Bool { @pages.shortest == @pages.longest }
-
-// The guess that it's going by, or none if there hasn't been one, or it has been settled either
-// way.
-pub spec fn Fetch.open_guess(self) -> Length? {
-  if @guess is some(length) and @allows(length) and not @knows_length() { length } else { none }
-}
-
-// The only page that `supply` would accept, or none if the fetch is done.
-pub spec fn Fetch.awaited_page(self) -> Length? { @asked else @needed_page() }
-
-// It holds nothing, and isn't waiting for any page but that of the selection's next item.
-pub spec fn Fetch.is_direct(self) -> Bool {
-  not @is_searching() and @held_count() == 0 and @awaited_page() == @needed_page()
-}
-
-// Since `earlier`, it has accepted no page.
-pub spec fn Fetch.has_pages_of(self, earlier: Fetch<T>) -> Bool {
-  @slice == earlier.slice
-    and @page_size() == earlier.page_size()
-    and identical(@accepted_pages(), earlier.accepted_pages())
-    and identical(@supplied(), earlier.supplied())
-}
 
 pub fn Fetch.new(slice: Slice, page_size: PageSize) -> Fetch<T> {
   claim never panics except ["deep recursion"]
@@ -164,25 +129,6 @@ pub fn Fetch.supply(edit self, page: Int, take items: List<T>) fails Refusal {
   }
 }
 
-// Since `earlier`, all that has happened is that this page was accepted.
-pub spec fn Fetch.has_taken_page(self, earlier: Fetch<T>, page: Length, items: [T]) -> Bool {
-  size = earlier.page_size()
-  @slice == earlier.slice
-    and @page_size() == size
-    and @handed_count() == earlier.handed_count()
-    and identical(@accepted_pages(), earlier.accepted_pages().with_key(page))
-    and (every length: Int {
-      @allows(length)
-        == (earlier.allows(length) and count_on_page(page, size, length) == items.size)
-    })
-    and every position: Int {
-      identical(
-        @supplied().get(position),
-        items.get(position - page * size) else earlier.supplied().get(position),
-      )
-    }
-}
-
 // Takes the length of the whole list, at any time. If it's refused, nothing changes.
 pub fn Fetch.tell_length(edit self, length: Int) fails Refusal {
   claim never panics except ["deep recursion"]
@@ -219,14 +165,6 @@ pub fn Fetch.guess_length(edit self, length: Int) {
 
   if length < 1 or @stock.picked is not none or @settles_at is not none { return }
   if @pages.page_to_check(length) is not none { @guess = length }
-}
-
-pub spec fn Fetch.ignores_guess(self, length: Int) -> Bool {
-  length < 1 or not @allows(length) or @knows_length() or not @takes_guesses()
-}
-
-pub spec fn Fetch.takes_guesses(self) -> Bool {
-  @settles_at is none and @slice.hold_back() is not :at_most(0)
 }
 
 // Returns the selection's next item, or none if that has to wait for a page, or there are no more.

@@ -1,4 +1,4 @@
-// The terms that the package's claims are written in.
+// The terms that a slice's claims are written in.
 
 part of slices
 

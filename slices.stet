@@ -3,7 +3,7 @@
 
 pub module
 
-part fetch, holding, meaning, reader
+part fetch, fetch_terms, holding, meaning, reader
 part proofs/chaining, proofs/fetching, proofs/foresight
 part proofs/plan, proofs/reading, proofs/sampling, proofs/selection
 
