@@ -2,8 +2,7 @@
 // are defined in fetch_terms.stet.
 //
 // Four words tell pages apart:
-// - The needed page is the one to get next, by all that's known now. A length or a guess can change
-//   it.
+// - The needed page is the one to get next. A length or a guess can change it at any time.
 // - The wanted page is what the caller is told: the page that's needed when it calls `wanted_page`.
 // - The asked page is the last wanted page, which the caller may be getting. It's remembered until
 //   it's accepted, even if another is needed by then.
@@ -17,6 +16,7 @@ part of slices
 pub unique type Fetch<T: Owned> {
   slice: Slice,
   settles_at: Length?,
+  has_no_hold_back: Bool,
   pages: Pages,
   asked: Length? = none,
   // The latest guess at the length that wasn't ignored. It only chooses which page to ask for, and
@@ -26,11 +26,11 @@ pub unique type Fetch<T: Owned> {
 }
   claim if @slice.settles_at() returns settled { @settles_at == settled }
   claim if @settles_at is some(length) { @slice.is_settled_from(length) }
+  claim @has_no_hold_back == (@slice.hold_back() is :at_most(0))
   claim if @asked is some(page) {
     not @pages.accepted.has(page) and page * @pages.size < longest_input
   }
-  claim @is_searching()
-    == not (@slice.hold_back() is :at_most(0) or is_decided(@settles_at, @pages))
+  claim @is_searching() == not (@has_no_hold_back or is_decided(@settles_at, @pages))
   claim if @guess is some(length) { length >= 1 and @takes_guesses() }
   claim has_supplied_items(@stock, @pages) and @stock.is_caught_up()
   claim if @stock.picked is some(picked) {
@@ -50,15 +50,16 @@ pub fn Fetch.new(slice: Slice, page_size: PageSize) -> Fetch<T> {
 
   pages = Pages.new(page_size)
   settles_at = slice.settles_at()
+  has_no_hold_back = slice.hold_back() is :at_most(0)
   var stock = Stock<T>.new()
 
   // With no hold-back, a shorter list only cuts the selection short, so there's no need to search.
-  if slice.hold_back() is :at_most(0) or is_decided(settles_at, pages) {
+  if has_no_hold_back or is_decided(settles_at, pages) {
     proof decided_is_foreseeable(slice, settles_at, pages)
     stock.select(slice.resolve(pages.longest))
   }
 
-  Fetch { slice, settles_at, pages, stock }
+  Fetch { slice, settles_at, has_no_hold_back, pages, stock }
 }
 
 // Returns the number of the page to supply next, or none if the fetch is done.
@@ -163,8 +164,12 @@ pub fn Fetch.guess_length(edit self, length: Int) {
   // Whatever the guess, it has no say in which replies are accepted or which items are given.
   claim identical(self, Fetch { ..old self, guess: @guess })
 
-  if length < 1 or @stock.picked is not none or @settles_at is not none { return }
-  if @pages.page_to_check(length) is not none { @guess = length }
+  // With no hold-back there's no search to spare, and a slice that settles goes by that length
+  // instead.
+  if @has_no_hold_back or @settles_at is not none { return }
+
+  // A guess is checked on the page of its last item, so it has to have one.
+  if length >= 1 and @pages.leaves_open(length) { @guess = length }
 }
 
 // Returns the selection's next item, or none if that has to wait for a page, or there are no more.

@@ -31,7 +31,6 @@ pub spec fn Fetch.is_direct(self) -> Bool {
   not @is_searching() and @held_count() == 0 and @awaited_page() == @needed_page()
 }
 
-// A guess is of use only to a slice that may have to search for the list's very end.
 pub spec fn Fetch.takes_guesses(self) -> Bool {
   @settles_at is none and @slice.hold_back() is not :at_most(0)
 }

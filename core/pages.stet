@@ -119,6 +119,11 @@ pub fn Pages.probe(self) -> Length {
   page
 }
 
+// Whether the accepted replies neither rule this length out nor show that it's the list's.
+pub fn Pages.leaves_open(self, length: Length) -> Bool {
+  @shortest < @longest and @shortest <= length <= @longest
+}
+
 // Returns the page that checks a guess at the length, or none if the guess is ruled out or the
 // length is known. That's the page of its last item. But a full page doesn't show that the list
 // ends there, so once that item is known to exist, it's the page after.
@@ -130,6 +135,6 @@ pub fn Pages.page_to_check(self, guess: Length) -> Length? {
     page == if @accepted.has(last) { last + 1 } else { last }
   }
 
-  if @shortest == @longest or guess < @shortest or guess > @longest { return none }
+  if not @leaves_open(guess) { return none }
   max(guess - 1, @shortest) / @size
 }
