@@ -23,6 +23,9 @@ pub spec fn Fetch.handed_count(self) -> Int { @stock.taken() }
 // It can't yet tell what's picked, and so is looking for the list's end.
 pub spec fn Fetch.is_searching(self) -> Bool { @stock.picked is none }
 
+// The page that `wanted_page` last named, until it's accepted.
+pub spec fn Fetch.asked_page(self) -> Length? { @asked }
+
 // The only page that `supply` would accept, or none if the fetch is done.
 pub spec fn Fetch.awaited_page(self) -> Length? { @asked else @needed_page() }
 

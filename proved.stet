@@ -1,6 +1,6 @@
 // Laws about several calls, stated on real lists. This module is only here for its proofs.
 
-part laws/chains, laws/fetching, laws/reading
+part laws/caller, laws/chains, laws/fetching, laws/reading
 
 import ./core/numbers { Whole, as_whole }
 import ./core/pages { count_on_page }
