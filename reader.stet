@@ -57,7 +57,8 @@ pub fn Reader.push(edit self, take item: T) {
   decide_old_items(edit @queues, @slice, current(@stages))
 }
 
-// Returns the selection's next item, or none if that has to wait for more input or for its end.
+// Returns the selection's next item if it's ready, and otherwise none. An item that's already
+// certain may still not be ready until more input comes, or until `finish`.
 pub fn Reader.next(edit self) -> T? {
   claim @slice == old @slice and identical(@input(), (old self).input())
   claim identical(

@@ -1,6 +1,6 @@
 // What a slice picks once the length is known.
 
-// A number of items, or a position among them.
+// A number of items, a position among them, or the number of a page.
 pub type Length = Int where it >= 0
 
 // The most items that a list can have, or a reader can count. A slice also knows what it would pick

@@ -63,6 +63,15 @@ test "an item comes out as soon as it can't be among the last two" {
   expect reader.finish() == []
 }
 
+test "an item can be certain and still not be ready" {
+  slice = Slice(stop: 0, step: -1).then(Slice(5)).then(Slice(-9)).then(Slice(-4, 7))
+  for length in 10..100 { expect slice.resolve(length).list().starts_with([4, 3]) }
+
+  var reader = Reader<Int>.new(slice)
+  for position in 0..12 { reader.push(position) }
+  expect reader.next() is none and reader.finish().starts_with([4, 3])
+}
+
 test "finish returns what was ready but not taken" {
   var reader = Reader<Int>.new(Slice().step_by(2))
   for position in 0..5 { reader.push(position) }
