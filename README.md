@@ -179,8 +179,8 @@ A fetch never takes back a page or a length that it accepted. If one of those wa
 date, you need a new fetch.
 
 ### What a fetch costs
-- Once a fetch is told the length, it asks only for pages with a picked item, in the selection's order. Told
-  before it has named a page, it holds nothing.
+- Once a fetch is told the length, it asks only for pages with a picked item, in the selection's order.
+  Told before it has named a page, it holds nothing.
 - If `hold_back()` is `:at_most(0)`, it holds nothing either. Untold, it asks for the pages that it
   would pick from in a long enough list, and stops after the last of those or the first short one.
 - Otherwise it searches for the list's end. If the list's count of pages has `b` binary digits, at most

@@ -127,6 +127,7 @@ fn Future.make_room_for(edit self, samples: [Sample]) -> Stage {
   (from, until) = (samples[0].length, samples[samples.size - 1].length)
   var lag = 0, oldest = until
   for index, sample in reverse samples {
+    // What's wanted only widens, and in a steady stage it stays within the longest selection.
     invariant includes(@wanted, old @wanted) and (not @is_steady or lies_on(@wanted, @longest))
     invariant every i in index..samples.size { allows_for(self, samples[i], lag, oldest) }
     invariant if index < samples.size and not @is_steady {
@@ -140,6 +141,7 @@ fn Future.make_room_for(edit self, samples: [Sample]) -> Stage {
       oldest = min(oldest, position)
     }
 
+    // It includes what it did before this sample, and so all that it did at the start.
     proof inclusion_carries(@wanted, before.wanted, old @wanted)
   }
 
@@ -165,6 +167,8 @@ fn grows_into(samples: [Sample], later: Positions) -> Bool {
   var next = later
   for index, sample in reverse samples {
     invariant next == if index == samples.size { later } else { samples[index].picked }
+
+    // Comparing neighbors is enough, since a beginning of a beginning is a beginning.
     invariant lead_up_to(samples[index..], later)
 
     if not starts_with(next, sample.picked) { return false }
