@@ -38,5 +38,5 @@
   accepted, or once `wanted_page()` has returned none.
 - While a fetch looks for the list's end, it holds every item that it gets, and none is ready. Once it
   knows the selection, it drops those that aren't picked.
-- Even a page that was asked for before a guess can rule it out. The guess that it replaced doesn't
-  come back.
+- Any accepted page can rule a guess out, even one that was asked for before the guess. An earlier guess
+  doesn't then come back.
